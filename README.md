@@ -1,0 +1,3 @@
+# The Selkie's Washing Day
+
+A hidden-movement game, served over TCP to plain line-by-line clients. SPEC.md describes it.

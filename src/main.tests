@@ -1,0 +1,70 @@
+// These tests run the real main on a simulated network and clock.
+import tasks
+import server/scenarios { checkpoint, close, send_sigterm, wait, write_bytes }
+
+const greeting = "~~~ The Selkie's Washing Day ~~~\nWhat is your name?\n"
+
+fn with_server(scenario: fn()) {
+  scenarios.run(main, settings: ["--listen", "127.0.0.1:8090"], scenario)
+}
+
+// Sends a line on the named connection, which stays open, and returns all that has arrived.
+fn send(connection: Str, line: Str) -> Text {
+  write_bytes(connection, "{line}\n", 1s).bytes().utf8_lossy()
+}
+
+fn receive(connection: Str) -> Text { write_bytes(connection, "", 1s).bytes().utf8_lossy() }
+
+fn arrive(player: Str) {
+  expect send(player, player).starts_with("{greeting}Welcome, {player}.")
+}
+
+test "a name is held until its connection ends" with scenarios {
+  with_server(() => {
+    arrive("ann")
+    expect send("other", " Ann\r") == "{greeting}! That name is taken.\nWhat is your name?\n"
+    close("ann")
+    wait(1s)
+    expect send("other", "ann").starts_with("Welcome, ann.")
+  })
+}
+
+test "of those who ask for a name at once, one gets it" with scenarios {
+  with_server(() => {
+    replies = simulate(only: [], () => tasks.map_index(3, i => send("client-{i}", "ann")))
+    expect replies.count(reply => reply.contains("Welcome")) == 1
+    expect replies.count(reply => reply.contains("taken")) == 2
+  })
+}
+
+test "a bad name closes the connection" with scenarios {
+  with_server(() => {
+    reply = write_bytes("a", "EHLO there\nann\n", 1s)
+    expect reply.bytes()
+      == "{greeting}! A name is one word of up to 20 letters (a to z) and digits.\n"
+    expect reply.is_closed()
+  })
+}
+
+test "a player stays through a typo and a long silence, and then quits" with scenarios {
+  with_server(() => {
+    arrive("ann")
+    expect send("ann", "qiut").starts_with("! That isn't a command.")
+    expect send("ann", "") == ""
+    wait(2h)
+    reply = write_bytes("ann", "QUIT\r\n", 1s)
+    expect reply.bytes() == "Fair winds.\n"
+    expect reply.is_closed()
+  })
+}
+
+test "a shutdown says goodbye, and doesn't wait for an idle player" with scenarios {
+  with_server(() => {
+    arrive("ann")
+    since = checkpoint()
+    send_sigterm()
+    expect since.exit_codes() == [0]
+    expect checkpoint().at - since.at < 1000
+    expect receive("ann") == "The server is shutting down.\n"
+  })
+}

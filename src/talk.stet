@@ -1,0 +1,85 @@
+// Handles one connection: asks for a name, and then reads commands and sends the player's outbox.
+import net
+import shared_state
+import tasks
+import server/listener
+import ./command
+import ./name { Name }
+import ./village { Shared }
+
+const max_line_size = 512
+
+pub const options: listener.Options = listener.Options {
+  shutdown_timeout: 4s,
+  limits: tasks.Limits { cpu: :per_slice(10s), memory: 4 << 20 },
+  files_per_connection: 0,
+  // One outbox may be on its way out while the next fills.
+  memory_per_connection: 2 * village.max_outbox_size + (32 << 10),
+}
+
+// However the connection ends, even in a panic, its Guest is dropped, and that frees the name.
+unique type Guest { player: Name } cleanup depart(player)
+
+fn depart(player: Name) {
+  shared_state.change(Shared, (state, _) => state.depart(player))
+}
+
+pub fn handle_connection(edit connection: listener.Connection) {
+  connection.send("~~~ The Selkie's Washing Day ~~~\n")
+
+  // A client that can't give a name is dropped, since it may be speaking some other protocol.
+  guest = ask_name(edit connection) else return connection.send("! {name.rule}\n")
+  connection.send("Welcome, {guest.player}.\n")
+
+  // A player may wait a long time for a turn. TCP keepalive drops a dead one.
+  connection.idle_timeout = forever
+  converse(edit connection, guest.player)
+}
+
+fn ask_name(edit connection: listener.Connection) -> Guest? {
+  loop {
+    connection.send("What is your name?\n")
+    connection.mark_idle()
+    player = try Name.of(connection.read_line(max_line_size).utf8_lossy().trim().lower_ascii())
+    if shared_state.change(Shared, (state, _) => state.arrive(player)) { return Guest { player } }
+    connection.send("! That name is taken.\n")
+  }
+}
+
+fn converse(edit connection: listener.Connection, player: Name) {
+  loop {
+    outbox = shared_state.change(Shared, (state, _) => state.take_outbox(player))
+    connection.send(outbox.text)
+    if outbox.is_last { return }
+
+    connection.mark_idle()
+    line = connection.read_line_or(
+      max_line_size,
+      village.output_for(player),
+      () => shared_state.read(Shared, state => state.has_output(player)),
+    ) else continue
+
+    obey(player, line)
+  }
+}
+
+fn obey(player: Name, line: [u8]) {
+  {
+    order = command.parse(line)
+    shared_state.change(Shared, (state, tx) => state.obey(edit tx, player, order))
+  } catch refusal {
+    reply = "! {refusal.explanation()}"
+    shared_state.change(Shared, (state, tx) => state.tell(edit tx, player, reply))
+  }
+}
+
+// The listener calls this whenever a connection ends, unless handle_connection returned normally.
+pub fn send_goodbye(socket: net.Conn, reason: listener.EndReason) {
+  match reason {
+    :full => _ = Net.write(socket, "The server is full. Try again later.\n")
+    :draining => _ = Net.write(socket, "The server is shutting down.\n")
+    :idle => _ = Net.write(socket, "You were silent for too long.\n")
+    :too_long => _ = Net.write(socket, "That line is too long.\n")
+    :stopped(_) | :closed | :aborted => {}
+  }
+}
