@@ -1,9 +1,27 @@
+import ./piece { Piece }
+
 // Why a command wasn't carried out. Only the player who gave it is told.
-pub type Refusal = unknown_command | unreadable
+pub type Refusal =
+  | unknown_command
+  | unreadable
+  | not_a_wrapper(Piece)
+  | not_in_sight(Piece)
+  | different_rooms
+  | inside_itself
+  | changes_nothing
+  | bares_skin
+  | too_heavy
 
 pub fn Refusal.explanation(self) -> Text {
   match self {
     :unknown_command => "That isn't a command."
     :unreadable => "Send plain UTF-8 text, without control characters."
+    :not_a_wrapper(piece) => "The {piece.title} isn't a sheet, a sack or a basket."
+    :not_in_sight(piece) => "The {piece.title} isn't lying in the open."
+    :different_rooms => "Those are in different rooms."
+    :inside_itself => "Not even a spirit can pack a thing inside itself."
+    :changes_nothing => "That would change nothing."
+    :bares_skin => "That would leave the sealskin in plain sight."
+    :too_heavy => "That would make a bundle of over a stone (14 lb)."
   }
 }
