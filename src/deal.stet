@@ -31,7 +31,9 @@ fn shuffled(edit rng: Rng, is_wanted: fn(Piece) -> Bool) -> List<Piece> {
 }
 
 fn tuck(edit laundry: Laundry, piece: Piece, wrapper: Piece) {
-  require wrapper.is_wrapper() and not laundry.is_part_of(wrapper, piece)
+  if not wrapper.is_wrapper() or laundry.is_part_of(wrapper, piece) {
+    panic("a deal packs from the inside out, and only into wrappers")
+  }
 
   laundry.put(piece, laundry.spot_inside(wrapper))
 }

@@ -131,11 +131,18 @@ pub fn Laundry.unwrap(edit self, wrapper: Piece) {
       == (old self).layers(piece) - if (old self).is_inside(piece, wrapper) { 1 } else { 0 }
   }
 
+  claim every bundle: Piece { @weight(bundle) <= (old self).weight(bundle) }
+
+  spec before = self
   @spots = @spots.map(spot => if spot.wrappers.first() == wrapper {
     Spot { room: spot.room, wrappers: spot.wrappers[1..] }
   } else {
     spot
   })
+
+  prove every bundle: Piece { @weight(bundle) <= before.weight(bundle) } by {
+    less_inside_weighs_less(self, before, bundle)
+  }
 }
 
 // Sends every bundle on to the next room.

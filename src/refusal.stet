@@ -1,3 +1,4 @@
+import ./name { Name }
 import ./piece { Piece }
 
 // Why a command wasn't carried out. Only the player who gave it is told.
@@ -11,6 +12,12 @@ pub type Refusal =
   | changes_nothing
   | bares_skin
   | too_heavy
+  | empty(Piece)
+  | out_of_breath
+  | only_for_spirits
+  | only_for_selkie
+  | not_your_turn(due: Name)
+  | no_game
 
 pub fn Refusal.explanation(self) -> Text {
   match self {
@@ -23,5 +30,11 @@ pub fn Refusal.explanation(self) -> Text {
     :changes_nothing => "That would change nothing."
     :bares_skin => "That would leave the sealskin in plain sight."
     :too_heavy => "That would make a bundle of over a stone (14 lb)."
+    :empty(piece) => "By its weight, the {piece.title} is empty."
+    :out_of_breath => "You haven't the breath for that. You can sniff, or wait."
+    :only_for_spirits => "Only a spirit can do that. You can sniff, unwrap or wait."
+    :only_for_selkie => "Only the selkie can do that. You can pack, unpack, swap, carry or pass."
+    :not_your_turn(due) => "It's {due}'s turn."
+    :no_game => "No game is under way."
   }
 }

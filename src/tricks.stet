@@ -25,7 +25,7 @@ pub fn can_be_lifted(laundry: Laundry) -> Bool {
 pub fn played(laundry: Laundry, trick: Trick) -> Laundry {
   claim if succeeds { can_be_lifted(result) and not result.is_bare(:skin) }
 
-  var next = laundry
+  var next = copy laundry
   match trick {
     :pack(piece, wrapper) => pack(edit next, piece, wrapper)
     :unpack(piece) => next.put(piece, Spot { room: laundry.room(piece) })

@@ -9,6 +9,20 @@ proof fn weight_splits(laundry: Laundry, bundle: Piece, pieces: [Piece]) {
   if pieces.size > 0 { weight_splits(laundry, bundle, pieces[..pieces.size - 1]) }
 }
 
+proof fn less_inside_weighs_less(less: Laundry, more: Laundry, bundle: Piece) {
+  require every piece: Piece {
+    not less.is_inside(piece, bundle) or more.is_inside(piece, bundle)
+  }
+
+  claim less.weight(bundle) <= more.weight(bundle)
+
+  sum_le(
+    Piece.all,
+    piece => if less.is_part_of(piece, bundle) { piece.weight } else { 0 },
+    piece => if more.is_part_of(piece, bundle) { piece.weight } else { 0 },
+  )
+}
+
 // `after` has the piece where it ends up when the bundle is put at `to`.
 spec fn follows(before: [Spot], after: [Spot], bundle: Piece, to: Spot, piece: Piece) -> Bool {
   if before.size != Piece.all.size or after.size != Piece.all.size { return false }

@@ -1,0 +1,192 @@
+// One washing day: whose turn it is, the bells, the selkie's breath, and what has happened.
+import ./laundry { Bundle, Laundry, Spot }
+import ./name { Name }
+import ./piece { Piece, Room }
+import ./refusal { Refusal }
+import ./tricks { Trick }
+
+pub const max_spirits = 4
+pub const last_bell = 4
+
+// The spirits share these, so the selkie's odds don't depend on how many she faces.
+pub const tricks_per_bell = 4
+
+pub const breaths_per_bell = 3
+pub const max_breaths = 8
+pub const sniff_cost = 1
+pub const unwrap_cost = 2
+
+pub type Move = trick(Trick) | sniff(Room) | unwrap(Piece) | wait
+pub type Ending = skin_found | tide_turned | abandoned
+pub type Phase = hiding(tricks_left: Int) | searching | over(Ending)
+
+pub type Event =
+  | dealt
+  | tricked(spirit: Name, trick: Trick)
+  | bell_rang(Int)
+  | sniffed(room: Room, found_sea: Bool)
+  | unwrapped(wrapper: Piece, found: List<Bundle>)
+  | waited
+
+// An event, and where the skin was just after it.
+pub data Entry { event: Event, skin: Spot }
+
+pub type Game {
+  pub readonly selkie: Name,
+  pub readonly spirits: List<Name>,  // in the order of their coming turns
+  pub readonly laundry: Laundry,
+  pub readonly seen: List<Bundle>,  // what the selkie saw when she was last in the laundry
+  pub readonly history: List<Entry>,
+  pub readonly phase: Phase = :hiding(tricks_per_bell),
+  pub readonly bells: Int = 0,  // how many have rung
+  pub readonly breaths: Int = 0,
+}
+  claim 1 <= @spirits.size <= 4 and not @spirits.has(@selkie)
+  claim 0 <= @breaths <= max_breaths
+  claim 0 <= @bells <= last_bell and if @phase is :hiding(_) { @bells < last_bell }
+  claim tricks.can_be_lifted(@laundry)
+  // The selkie has won exactly when her skin lies bare, and the tide never turns early.
+  claim (@phase is :over(:skin_found)) == @laundry.is_bare(:skin)
+  claim if @phase is :over(:tide_turned) { @bells == last_bell }
+  // What she searches by is never out of date.
+  claim if @phase is :searching { @seen == @laundry.outer_bundles() }
+  // The history ends where the skin is.
+  claim @history.size > 0 and @history[@history.size - 1].skin == @laundry.spot(:skin)
+
+pub fn Game.new(selkie: Name, spirits: [Name], laundry: Laundry) -> Game {
+  require 1 <= spirits.size <= max_spirits and not spirits.has(selkie)
+  require tricks.can_be_lifted(laundry) and not laundry.is_bare(:skin)
+
+  Game {
+    selkie,
+    spirits,
+    laundry,
+    seen: laundry.outer_bundles(),
+    history: [entry(:dealt, laundry)],
+  }
+}
+
+fn entry(event: Event, laundry: Laundry) -> Entry { Entry { event, skin: laundry.spot(:skin) } }
+
+pub fn Game.is_over(self) -> Bool { @phase is :over(_) }
+
+// This looks at nothing that's hidden, so the selkie can't probe the laundry with moves out of
+// turn.
+fn Game.turn_refusal(self, player: Name, move: Move) -> Refusal? {
+  due = match @phase {
+    :hiding(_) => @spirits[0]
+    :searching => @selkie
+    :over(_) => return :no_game
+  }
+
+  if move is :trick(_) and player == @selkie { return :only_for_spirits }
+  if move is not :trick(_) and player != @selkie { return :only_for_selkie }
+  if player != due { :not_your_turn(due) } else { none }
+}
+
+pub fn Game.play(edit self, player: Name, move: Move) {
+  // A move that's refused costs nothing.
+  claim if fails { self == old self }
+
+  // Nobody plays out of turn, or for the other side.
+  claim if succeeds and move is :trick(_) { old @phase is :hiding(_) and player == old @spirits[0] }
+  claim if succeeds and move is not :trick(_) { old @phase is :searching and player == old @selkie }
+
+  // The selkie sees nothing of the spirits' work until the bell.
+  claim if move is :trick(_) and @phase is :hiding(_) { @seen == old @seen }
+
+  // Every move is recorded, and nothing that's recorded is changed.
+  claim (old @history).is_prefix_of(@history)
+  claim if succeeds { @history.size > old @history.size }
+  claim if succeeds and move is :trick(trick) {
+    @history[old @history.size].skin == tricks.played(old @laundry, trick).spot(:skin)
+  }
+
+  // She may sniff whenever she has the turn and the breath, and is told the truth.
+  claim if move is :sniff(_) and player == old @selkie and old @phase is :searching {
+    succeeds == (old @breaths > 0)
+  }
+
+  claim if succeeds and move is :sniff(room) {
+    @history[@history.size - 1].event == :sniffed(room, (old @laundry).smells_of_sea(room))
+  }
+
+  if @turn_refusal(player, move) is some(refusal) { fail refusal }
+  match move {
+    :trick(trick) => @play_trick(trick)
+    :sniff(room) => @sniff(room)
+    :unwrap(wrapper) => @unwrap(wrapper)
+    :wait => @history.push(entry(:waited, @laundry))
+  }
+
+  if @phase is :searching and (move is :wait or @breaths == 0) {
+    @phase = if @bells == last_bell { :over(:tide_turned) } else { :hiding(tricks_per_bell) }
+  } else if @phase is :hiding(0) {
+    @ring_bell()
+  }
+}
+
+fn Game.play_trick(edit self, trick: Trick) {
+  :hiding(tricks_left) = @phase else panic("a trick is only played in a spirit's turn")
+  @laundry = tricks.played(@laundry, trick)
+  spirit = @spirits.remove(0)
+  @spirits.push(spirit)
+  @phase = :hiding(tricks_left - 1)
+  @history.push(entry(:tricked(spirit, trick), @laundry))
+}
+
+fn Game.ring_bell(edit self) {
+  proved require @phase is :hiding(_)
+
+  // No piece stays where it was.
+  claim every piece: Piece { @laundry.room(piece) == (old @laundry).room(piece).next() }
+
+  @laundry.move_on()
+  @bells += 1
+  @breaths = min(@breaths + breaths_per_bell, max_breaths)
+  @phase = :searching
+  @seen = @laundry.outer_bundles()
+  @history.push(entry(:bell_rang(@bells), @laundry))
+}
+
+fn Game.sniff(edit self, room: Room) {
+  if @breaths < sniff_cost { fail Refusal.out_of_breath }
+  @breaths -= sniff_cost
+  @history.push(entry(:sniffed(room, @laundry.smells_of_sea(room)), @laundry))
+}
+
+fn Game.unwrap(edit self, wrapper: Piece) {
+  proved require @phase is :searching
+
+  // She can tell each of these from what she sees, so a refusal gives nothing away.
+  if not wrapper.is_wrapper() { fail Refusal.not_a_wrapper(wrapper) }
+  if not @laundry.is_bare(wrapper) { fail Refusal.not_in_sight(wrapper) }
+  contents = @laundry.contents(wrapper)
+  if contents.is_empty() { fail Refusal.empty(wrapper) }
+  if @breaths < unwrap_cost { fail Refusal.out_of_breath }
+
+  @breaths -= unwrap_cost
+  @laundry.unwrap(wrapper)
+  @seen = @laundry.outer_bundles()
+  found = @seen.filter(bundle => contents.has(bundle.outside))
+  @history.push(entry(:unwrapped(wrapper, found), @laundry))
+  if @laundry.is_bare(:skin) { @phase = :over(:skin_found) }
+}
+
+// The other spirits share out the turns of one who leaves. If a whole side has gone, the game ends.
+pub fn Game.withdraw(edit self, player: Name) {
+  if @is_over() { return }
+  others = @spirits.filter(spirit => spirit != player)
+  if player == @selkie or others.is_empty() {
+    @phase = :over(:abandoned)
+  } else {
+    @spirits = others
+  }
+}
+
+// Whatever the spirits do, a selkie with full lungs has breath enough for every layer.
+pub proof fn skin_is_within_reach(game: Game) {
+  claim game.laundry.layers(:skin) * unwrap_cost <= max_breaths
+
+  tricks.skin_is_never_deep(game.laundry)
+}

@@ -1,0 +1,62 @@
+import ./samples { pass_until_bell, play_all, sample_game, whose_turn }
+
+test "the spirits share four tricks a bell, and their order carries over" {
+  var game = sample_game(["a", "b", "c"]), turns = List<Text>()
+  for _ in 0..10 {
+    turns.push(whose_turn(game))
+    play_all(edit game, [if game.phase is :searching { :wait } else { :trick(:pass) }])
+  }
+
+  expect turns.join(" ") == "a b c a sula b c a b sula"
+}
+
+test "a selkie who only waits saves eight breaths, and loses to the tide" {
+  var game = sample_game(["a"]), at_bells = List<(Int, Room)>()
+  while not game.is_over() {
+    pass_until_bell(edit game)
+    at_bells.push((game.breaths, game.laundry.room(:skin)))
+    game.play("sula", :wait)
+  }
+
+  expect at_bells == [(3, :dry), (6, :iron), (8, :wash), (8, :dry)]
+  expect game.phase == :over(:tide_turned)
+  expect game.play("sula", :sniff(:dry)) fails :no_game
+}
+
+test "she wins with her last breath at the last bell" {
+  var game = sample_game(["a"])
+  for _ in 0..2 {
+    pass_until_bell(edit game)
+    play_all(edit game, Room.all.map(room => Move.sniff(room)))
+  }
+
+  pass_until_bell(edit game)
+  play_all(edit game, [:sniff(:wash), :sniff(:dry), :wait])
+  pass_until_bell(edit game)
+  play_all(edit game, [:unwrap(:willow), :unwrap(:linen)])
+  expect game.bells == 4 and game.breaths == 0 and game.phase == :over(:skin_found)
+}
+
+test "moves out of turn, and pointless ones, are refused" {
+  var game = sample_game(["a", "b"])
+  expect game.play("b", :trick(:pass)) fails :not_your_turn("a")
+  expect game.play("sula", :unwrap(:willow)) fails :not_your_turn("a")
+  expect game.play("sula", :trick(:unpack(:skin))) fails :only_for_spirits
+  expect game.play("a", :wait) fails :only_for_selkie
+
+  pass_until_bell(edit game)
+  expect game.play("a", :trick(:pass)) fails :not_your_turn("sula")
+  expect game.play("sula", :unwrap(:linen)) fails :not_in_sight(:linen)
+  expect game.play("sula", :unwrap(:apron)) fails :not_a_wrapper(:apron)
+  expect game.play("sula", :unwrap(:cotton)) fails :empty(:cotton)
+  game.play("sula", :unwrap(:willow))
+  expect game.play("sula", :unwrap(:linen)) fails :out_of_breath
+}
+
+test "the game goes on until a whole side has left" {
+  var game = sample_game(["a", "b"])
+  game.withdraw("a")
+  expect whose_turn(game) == "b" and game.phase == :hiding(4)
+  game.withdraw(each("b", "sula"))
+  expect game.phase == :over(:abandoned)
+}
