@@ -1,7 +1,10 @@
 // Reads what a player typed.
+import ./name { Name }
 import ./refusal { Refusal }
 
-pub type Command = nothing | quit
+pub type Command = nothing | quit | join(house: Name) | leave | in_house(Request)
+
+pub type Request = who | be_selkie
 
 pub fn parse(bytes: [u8]) -> Command {
   line = bytes.utf8() else fail Refusal.unreadable
@@ -11,6 +14,10 @@ pub fn parse(bytes: [u8]) -> Command {
   match lowered.words().list() {
     [] => :nothing
     ["quit"] => :quit
+    ["join", house] => :join(Name.of(house) else fail Refusal.bad_name)
+    ["leave"] => :leave
+    ["who"] => :in_house(:who)
+    ["selkie"] => :in_house(:be_selkie)
     else => fail Refusal.unknown_command
   }
 }

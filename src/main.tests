@@ -68,3 +68,37 @@ test "a shutdown says goodbye, and doesn't wait for an idle player" with scenari
     expect receive("ann") == "The server is shutting down.\n"
   })
 }
+
+// Seats the players in a house, with the first as its selkie, and reads all that they're sent.
+fn gather(house: Str, players: [Str]) {
+  for player in players {
+    arrive(player)
+    expect send(player, "join {house}").starts_with("{player} comes in.")
+  }
+
+  for player in players { _ = receive(player) }
+}
+
+test "players gather in a house, choose a selkie, and leave" with scenarios {
+  with_server(() => {
+    gather("croft", ["ann", "bo", "cy"])
+    expect send("cy", "who") == "House croft: the selkie is ann. Spirits: bo, cy.\n"
+    expect send("cy", "join manse") == "! Leave this house first.\n"
+    expect send("cy", "selkie") == "House croft: the selkie is cy. Spirits: ann, bo.\n"
+    close("ann")
+    expect receive("cy") == "ann has left. House croft: the selkie is cy. Spirits: bo.\n"
+    expect send("cy", "leave") == "You leave the house.\n"
+    expect send("cy", "who").starts_with("! You aren't in a house.")
+    expect receive("bo").ends_with("the selkie is bo. Spirits: none yet.\n")
+  })
+}
+
+test "of those who go for the last seat at once, one gets it" with scenarios {
+  with_server(() => {
+    gather("croft", ["a", "b", "c", "d"])
+    for i in 0..3 { arrive("late{i}") }
+    replies = simulate(only: [], () => tasks.map_index(3, i => send("late{i}", "join croft")))
+    expect replies.count(reply => reply.contains("comes in")) == 1
+    expect replies.count(reply => reply.contains("four spirits already")) == 2
+  })
+}

@@ -18,6 +18,10 @@ pub type Refusal =
   | only_for_selkie
   | not_your_turn(due: Name)
   | no_game
+  | house_full
+  | not_in_house
+  | already_in_house
+  | bad_name
 
 pub fn Refusal.explanation(self) -> Text {
   match self {
@@ -36,5 +40,9 @@ pub fn Refusal.explanation(self) -> Text {
     :only_for_selkie => "Only the selkie can do that. You can pack, unpack, swap, carry or pass."
     :not_your_turn(due) => "It's {due}'s turn."
     :no_game => "No game is under way."
+    :house_full => "That house has its selkie and four spirits already."
+    :not_in_house => "You aren't in a house. Agree on a name with your friends, and type: join NAME"
+    :already_in_house => "Leave this house first."
+    :bad_name => name.rule
   }
 }

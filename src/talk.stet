@@ -17,11 +17,11 @@ pub const options: listener.Options = listener.Options {
   memory_per_connection: 2 * village.max_outbox_size + (32 << 10),
 }
 
-// However the connection ends, even in a panic, its Guest is dropped, and that frees the name.
+// However the connection ends, even in a panic, its Guest is dropped, and that frees its seat.
 unique type Guest { player: Name } cleanup depart(player)
 
 fn depart(player: Name) {
-  shared_state.change(Shared, (state, _) => state.depart(player))
+  shared_state.change(Shared, (state, tx) => state.depart(edit tx, player))
 }
 
 pub fn handle_connection(edit connection: listener.Connection) {

@@ -1,8 +1,10 @@
-// The state that all connections share: who is here, and what each has yet to be sent.
+// The state that all connections share: who is in which house, and what each has yet to be sent.
 import shared_state { SharedState, Table, Tx, Visitor }
 import tasks
 import ./command { Command }
+import ./house { House, Message }
 import ./name { Name }
+import ./refusal { Refusal }
 
 // A player who falls further behind than this is disconnected.
 pub const max_outbox_size = 64 << 10
@@ -12,13 +14,16 @@ const output_added = tasks.Notify.new()
 // If `is_last` is set, the connection ends once the text is sent.
 pub data Outbox { text: Text = "", is_last: Bool = false }
 
-data Player { outbox: Outbox = Outbox {} }
+data Player { house: Name? = none, outbox: Outbox = Outbox {} }
 
-pub type Village { players: Table<Name, Player> = Table() }
+pub type Village { players: Table<Name, Player> = Table(), houses: Table<Name, House> = Table() }
 
 pub shared port Shared = SharedState<Village>
 
-fn Village.visit_tables(edit self, edit visitor: Visitor) { @players.visit(edit visitor) }
+fn Village.visit_tables(edit self, edit visitor: Visitor) {
+  @players.visit(edit visitor)
+  @houses.visit(edit visitor)
+}
 
 pub fn new() -> SharedState<Village> { shared_state.new(Village {}, Village.visit_tables) }
 
@@ -30,7 +35,10 @@ pub fn Village.arrive(edit self, player: Name) -> Bool {
 }
 
 // This is safe to repeat, since a cleanup that's interrupted runs again.
-pub fn Village.depart(edit self, player: Name) { @players.remove(player) }
+pub fn Village.depart(edit self, edit tx: Tx, player: Name) {
+  if @players.get(player)?.house is some(house_name) { @leave(edit tx, player, house_name) }
+  @players.remove(player)
+}
 
 pub fn Village.obey(edit self, edit tx: Tx, player: Name, order: Command) {
   match order {
@@ -39,7 +47,39 @@ pub fn Village.obey(edit self, edit tx: Tx, player: Name, order: Command) {
       @tell(edit tx, player, "Fair winds.")
       @players.at_to_edit(player).outbox.is_last = true
     }
+    :join(house_name) => @join(edit tx, player, house_name)
+    :leave => {
+      @leave(edit tx, player, @house_of(player))
+      @tell(edit tx, player, "You leave the house.")
+    }
+    :in_house(request) => {
+      messages = @houses.at_to_edit(@house_of(player)).answer(player, request)
+      @deliver(edit tx, messages)
+    }
   }
+}
+
+fn Village.house_of(self, player: Name) -> Name {
+  @players.at(player).house else fail Refusal.not_in_house
+}
+
+// A house stands for as long as anyone is in it.
+fn Village.join(edit self, edit tx: Tx, player: Name, house_name: Name) {
+  if @players.at(player).house is not none { fail Refusal.already_in_house }
+  messages = @houses.get_or_insert(house_name, House(house_name)).join(player)
+  @players.at_to_edit(player).house = house_name
+  @deliver(edit tx, messages)
+}
+
+fn Village.leave(edit self, edit tx: Tx, player: Name, house_name: Name) {
+  messages = @houses.at_to_edit(house_name).leave(player)
+  if @houses.at(house_name).is_empty() { @houses.remove(house_name) }
+  @players.at_to_edit(player).house = none
+  @deliver(edit tx, messages)
+}
+
+fn Village.deliver(edit self, edit tx: Tx, messages: [Message]) {
+  for message in messages { @tell(edit tx, message.to, message.text) }
 }
 
 // What a player's connection waits on to hear of new output.
@@ -65,4 +105,12 @@ test "a player who never reads is cut off, and holds no more than a full outbox"
   for _ in 0..100 { village.tell(edit tx, "ann", "x".repeat(999)) }
   text = "{"x".repeat(999)}\n".repeat(65) + "You fell too far behind.\n"
   expect village.take_outbox("ann") == Outbox { text, is_last: true }
+}
+
+test "nothing is kept once everyone has gone" {
+  var village = Village {}, tx = Tx.for_test()
+  expect village.arrive("ann")
+  village.obey(edit tx, "ann", :join("croft"))
+  for _ in 0..2 { village.depart(edit tx, "ann") }
+  expect village.players.is_empty() and village.houses.is_empty()
 }
