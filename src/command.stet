@@ -1,23 +1,80 @@
 // Reads what a player typed.
+import ./game { Move }
 import ./name { Name }
+import ./piece { Piece, Room }
 import ./refusal { Refusal }
 
 pub type Command = nothing | quit | join(house: Name) | leave | in_house(Request)
 
-pub type Request = who | be_selkie
+pub type Request = who | be_selkie | start | look | play(Move)
 
 pub fn parse(bytes: [u8]) -> Command {
   line = bytes.utf8() else fail Refusal.unreadable
   if line.chars.any(char => char.is_unsafe_to_print()) { fail Refusal.unreadable }
 
   lowered = line.lower_ascii()
-  match lowered.words().list() {
+  words = lowered.words().list()
+  match words {
     [] => :nothing
     ["quit"] => :quit
     ["join", house] => :join(Name.of(house) else fail Refusal.bad_name)
     ["leave"] => :leave
     ["who"] => :in_house(:who)
     ["selkie"] => :in_house(:be_selkie)
+    ["start"] => :in_house(:start)
+    ["look"] => :in_house(:look)
+    else => :in_house(:play(parse_move(words[0], words[1..])))
+  }
+}
+
+fn parse_move(verb: Str, words: [Str]) -> Move {
+  match verb {
+    "pack" => {
+      [piece, wrapper] = parse_pieces(words) else fail Refusal.usage("pack kilt in linen")
+      :trick(:pack(piece, wrapper))
+    }
+    "unpack" => {
+      [piece] = parse_pieces(words) else fail Refusal.usage("unpack kilt")
+      :trick(:unpack(piece))
+    }
+    "swap" => {
+      [first, second] = parse_pieces(words) else fail Refusal.usage("swap skin with kilt")
+      :trick(:swap(first, second))
+    }
+    "carry" => {
+      [bundle] = parse_pieces(words) else fail Refusal.usage("carry willow")
+      :trick(:carry(bundle))
+    }
+    "unwrap" => {
+      [wrapper] = parse_pieces(words) else fail Refusal.usage("unwrap willow")
+      :unwrap(wrapper)
+    }
+    "sniff" => :sniff(parse_room(words))
+    "pass" if words.is_empty() => :trick(:pass)
+    "wait" if words.is_empty() => :wait
     else => fail Refusal.unknown_command
+  }
+}
+
+// Reads "kilt linen" and "the kilt in the linen sheet" alike.
+fn parse_pieces(words: [Str]) -> List<Piece> {
+  var pieces = List<Piece>()
+  for word in words {
+    if word is "the" | "in" | "into" | "with" | "and" { continue }
+    if pieces.last() is some(last) and word == last.kind.name { continue }
+    piece = Piece.all.first_where(each => word == each.name or word == each.title)
+    pieces.push(piece else fail Refusal.unknown_piece(word))
+  }
+
+  pieces
+}
+
+fn parse_room(words: [Str]) -> Room {
+  phrase = words.join(" ")
+  match phrase.trim_prefix("the ") {
+    "wash" | "washing" | "wash house" => :wash
+    "dry" | "drying" | "green" | "drying green" => :dry
+    "iron" | "ironing" | "ironing room" => :iron
+    else => fail Refusal.unknown_room
   }
 }

@@ -1,19 +1,26 @@
 // A group of players who play together. Each method returns what they are to be told.
 import ./command { Request }
+import ./deal { deal }
+import ./game { Game, Move, max_spirits }
 import ./name { Name }
+import ./narrator
 import ./refusal { Refusal }
-import ./game { max_spirits }
 
 pub data Message { to: Name, text: Text }
 
-// The first member is the selkie, and the rest are spirits.
-pub type House { name: Name, members: List<Name> = [] }
+// The first member is the selkie, and the rest are spirits. A game that's over is kept until the
+// next one starts.
+pub type House { name: Name, members: List<Name> = [], game: Game? = none }
 
 pub fn House.new(name: Name) -> House { House { name } }
 
 pub fn House.is_empty(self) -> Bool { @members.is_empty() }
 
+fn House.is_playing(self) -> Bool { @game is some(game) and not game.is_over() }
+
 pub fn House.join(edit self, player: Name) -> List<Message> {
+  // A newcomer would see inside the bundles, and might be the selkie on a second connection.
+  if @is_playing() { fail Refusal.game_under_way }
   if @members.size > max_spirits { fail Refusal.house_full }
   @members.push(player)
   @to_all("{player} comes in. {@roll_call()}")
@@ -22,20 +29,48 @@ pub fn House.join(edit self, player: Name) -> List<Message> {
 pub fn House.leave(edit self, player: Name) -> List<Message> {
   @members.retain(member => member != player)
   if @is_empty() { return [] }
-  @to_all("{player} has left. {@roll_call()}")
+  notices = @to_all("{player} has left. {@roll_call()}")
+  edit game = @game else return notices
+  if game.is_over() { return notices }
+  game.withdraw(player)
+  notices + news(game, @members, game.history.size)
 }
 
 pub fn House.answer(edit self, player: Name, request: Request) -> List<Message> {
   match request {
     :who => [Message { to: player, text: @roll_call() }]
     :be_selkie => @make_selkie(player)
+    :start => @start()
+    :look => [Message { to: player, text: narrator.look(@game else fail Refusal.no_game, player) }]
+    :play(move) => @play(player, move)
   }
 }
 
 fn House.make_selkie(edit self, player: Name) -> List<Message> {
+  if @is_playing() { fail Refusal.game_under_way }
   @members.retain(member => member != player)
   @members.insert(0, player)
   @to_all(@roll_call())
+}
+
+fn House.start(edit self) -> List<Message> {
+  if @is_playing() { fail Refusal.game_under_way }
+  if @members.size < 2 { fail Refusal.no_spirits }
+  game = Game(@members[0], @members[1..], deal(Random.below(Int.max_value())))
+  messages = news(game, @members, 0)
+  @game = game
+  messages
+}
+
+fn House.play(edit self, player: Name, move: Move) -> List<Message> {
+  edit game = @game else fail Refusal.no_game
+  since = game.history.size
+  game.play(player, move)
+  news(game, @members, since)
+}
+
+fn news(game: Game, members: [Name], since: Size) -> List<Message> {
+  members.map(to => Message { to, text: narrator.news(game, to, since) })
 }
 
 fn House.roll_call(self) -> Text {

@@ -1,6 +1,7 @@
 // These tests run the real main on a simulated network and clock.
 import tasks
 import server/scenarios { checkpoint, close, send_sigterm, wait, write_bytes }
+import ./piece { Piece }
 
 const greeting = "~~~ The Selkie's Washing Day ~~~\nWhat is your name?\n"
 
@@ -100,5 +101,85 @@ test "of those who go for the last seat at once, one gets it" with scenarios {
     replies = simulate(only: [], () => tasks.map_index(3, i => send("late{i}", "join croft")))
     expect replies.count(reply => reply.contains("comes in")) == 1
     expect replies.count(reply => reply.contains("four spirits already")) == 2
+  })
+}
+
+// Reads the wrappers around the skin, outermost first, from a spirit's view of a fresh deal.
+fn wrappers_of_skin(view: Str) -> List<Text> {
+  line = view.lines().first_where(each => each.contains("SEALSKIN")) else panic("no skin in view")
+  words = line.words().map(word => word.trim_prefix("["))
+  words
+    .filter_map(word => Piece.from_name(word))
+    .filter(piece => piece.is_wrapper())
+    .map(piece => "{piece.name}")
+}
+
+test "the selkie sniffs out her skin and unwraps it" with scenarios {
+  with_server(() => {
+    gather("croft", ["sula", "bo", "cy"])
+    gather("manse", ["neighbor"])
+    wrappers = wrappers_of_skin(send("bo", "start"))
+
+    // In three bells the skin comes to the drying green just once.
+    var seas = 0
+    for bell in 1..=3 {
+      for spirit in ["bo", "cy", "bo", "cy"] { _ = send(spirit, "pass") }
+      heard = send("sula", "sniff dry")
+      expect heard.contains("Bell {bell} of 4") and not heard.contains("SEALSKIN")
+      seas += heard.count("THE SEA!")
+      if bell < 3 { _ = send("sula", "wait") }
+    }
+
+    expect seas == 1
+    for wrapper in wrappers { _ = send("sula", "unwrap {wrapper}") }
+    expect receive("cy").contains("The selkie wins!")
+    expect receive("neighbor") == ""
+  })
+}
+
+test "the spirits win when the tide turns, and the house plays again" with scenarios {
+  with_server(() => {
+    gather("croft", ["sula", "bo"])
+    _ = send("sula", "start")
+    for _ in 0..4 {
+      expect not send("bo", "pass\npass\npass\npass").contains("***")
+      _ = send("sula", "wait")
+    }
+
+    expect receive("bo").contains("The spirits win!")
+    expect not send("bo", "selkie\nstart\nlook").contains("SEALSKIN")
+    expect receive("sula").contains("SEALSKIN")
+  })
+}
+
+test "seats are fixed during a game, which outlasts a dropped spirit" with scenarios {
+  with_server(() => {
+    gather("croft", ["sula", "bo", "cy"])
+    gather("manse", ["spy"])
+    expect send("spy", "start").starts_with("! It takes at least one spirit.")
+    expect send("spy", "look\npass") == "! No game is under way.\n".repeat(2)
+    _ = send("sula", "start")
+
+    under_way = "! A game is under way in that house.\n"
+    expect send("spy", "leave\njoin croft") == "You leave the house.\n{under_way}"
+    expect send("cy", "selkie\nstart").ends_with(under_way.repeat(2))
+    close("bo")
+    expect receive("cy").contains("> Your turn")
+    _ = send("sula", "quit")
+    expect receive("cy").contains("Nobody wins.")
+  })
+}
+
+test "spirits who all play at once still go in turn" with scenarios {
+  with_server(() => {
+    gather("croft", ["sula", "s0", "s1", "s2", "s3"])
+    _ = send("sula", "start")
+    replies = simulate(only: [], () => tasks.map_index(4, i => send("s{i}", "pass")))
+    played = receive("sula").count("Something rustles")
+    expect played >= 1
+    for i, reply in replies {
+      expect reply.contains("s{i} rustles about") == (i < played)
+      expect reply.contains("! It's") == (i >= played)
+    }
   })
 }

@@ -22,6 +22,11 @@ pub type Refusal =
   | not_in_house
   | already_in_house
   | bad_name
+  | game_under_way
+  | no_spirits
+  | unknown_piece(word: Text)
+  | unknown_room
+  | usage(example: Text)
 
 pub fn Refusal.explanation(self) -> Text {
   match self {
@@ -44,5 +49,11 @@ pub fn Refusal.explanation(self) -> Text {
     :not_in_house => "You aren't in a house. Agree on a name with your friends, and type: join NAME"
     :already_in_house => "Leave this house first."
     :bad_name => name.rule
+    :game_under_way => "A game is under way in that house."
+    :no_spirits => "It takes at least one spirit. Have a friend join this house."
+    :unknown_piece(word) =>
+      "There is no \"{word}\" here. Name a piece by its first word, as in linen or kilt."
+    :unknown_room => "Sniff where? The rooms are wash, dry and iron."
+    :usage(example) => "Put it like this: {example}"
   }
 }

@@ -1,0 +1,30 @@
+fn move_in(line: Str) -> Move? {
+  if parse(line) is :in_house(:play(move)) { move } else { none }
+}
+
+expect move_in(each("pack skin linen", " Pack the SEALSKIN into the linen sheet "))
+  == :trick(:pack(:skin, :linen))
+
+expect move_in("swap reed basket with meal sack") == :trick(:swap(:reed, :meal))
+expect move_in("unpack kilt") == :trick(:unpack(:kilt))
+expect move_in("carry peat") == :trick(:carry(:peat))
+expect move_in("pass") == :trick(:pass)
+expect move_in("wait") == :wait
+
+test "every piece and room can be typed as it's shown" {
+  for piece in Piece.all { expect move_in("unwrap {piece.title}") == :unwrap(piece) }
+  for room in Room.all { expect move_in("sniff the {room.title}") == :sniff(room) }
+}
+
+expect parse("unwrap basket") fails :unknown_piece("basket")
+expect parse("unwrap linen basket") fails :unknown_piece("basket")
+expect parse(each("pack kilt", "pack kilt and coat in linen")) fails :usage("pack kilt in linen")
+expect parse(each("sniff", "sniff attic")) fails :unknown_room
+expect parse(each("wait a moment", "pass the salt")) fails :unknown_command
+expect parse("join croft!") fails :bad_name
+expect parse(each("look\rlook", "unwrap \u{1b}[2J")) fails :unreadable
+expect parse([0xff]) fails :unreadable
+
+test "no line makes the parser panic" (line: List<u8>) {
+  _ = parse(line) catch _ { return }
+}
