@@ -6,7 +6,7 @@ import ./refusal { Refusal }
 
 pub type Command = nothing | quit | join(house: Name) | leave | in_house(Request)
 
-pub type Request = who | be_selkie | start | look | play(Move)
+pub type Request = who | be_selkie | start | look | replay | play(Move)
 
 pub fn parse(bytes: [u8]) -> Command {
   line = bytes.utf8() else fail Refusal.unreadable
@@ -23,6 +23,7 @@ pub fn parse(bytes: [u8]) -> Command {
     ["selkie"] => :in_house(:be_selkie)
     ["start"] => :in_house(:start)
     ["look"] => :in_house(:look)
+    ["replay"] => :in_house(:replay)
     else => :in_house(:play(parse_move(words[0], words[1..])))
   }
 }

@@ -5,6 +5,7 @@ import ./game { Game, Move, max_spirits }
 import ./name { Name }
 import ./narrator
 import ./refusal { Refusal }
+import ./replay
 
 pub data Message { to: Name, text: Text }
 
@@ -42,6 +43,7 @@ pub fn House.answer(edit self, player: Name, request: Request) -> List<Message> 
     :be_selkie => @make_selkie(player)
     :start => @start()
     :look => [Message { to: player, text: narrator.look(@game else fail Refusal.no_game, player) }]
+    :replay => [Message { to: player, text: @last_journey() }]
     :play(move) => @play(player, move)
   }
 }
@@ -69,8 +71,14 @@ fn House.play(edit self, player: Name, move: Move) -> List<Message> {
   news(game, @members, since)
 }
 
+fn House.last_journey(self) -> Text {
+  if @game is some(game) and game.is_over() { return replay.journey(game) }
+  fail Refusal.nothing_to_replay
+}
+
 fn news(game: Game, members: [Name], since: Size) -> List<Message> {
-  members.map(to => Message { to, text: narrator.news(game, to, since) })
+  story = if game.is_over() { "\n{replay.journey(game)}" } else { "" }
+  members.map(to => Message { to, text: narrator.news(game, to, since) + story })
 }
 
 fn House.roll_call(self) -> Text {

@@ -146,7 +146,9 @@ test "the spirits win when the tide turns, and the house plays again" with scena
       _ = send("sula", "wait")
     }
 
-    expect receive("bo").contains("The spirits win!")
+    story = send("sula", "replay")
+    expect story.starts_with("--- The skin's journey ---") and story.count("SEALSKIN") == 5
+    expect receive("bo").ends_with("The spirits win! ***\n{story}")
     expect not send("bo", "selkie\nstart\nlook").contains("SEALSKIN")
     expect receive("sula").contains("SEALSKIN")
   })
@@ -163,6 +165,7 @@ test "seats are fixed during a game, which outlasts a dropped spirit" with scena
     under_way = "! A game is under way in that house.\n"
     expect send("spy", "leave\njoin croft") == "You leave the house.\n{under_way}"
     expect send("cy", "selkie\nstart").ends_with(under_way.repeat(2))
+    expect send("sula", "replay") == "! The skin's journey is only told once a game is over.\n"
     close("bo")
     expect receive("cy").contains("> Your turn")
     _ = send("sula", "quit")

@@ -27,6 +27,7 @@ pub type Refusal =
   | unknown_piece(word: Text)
   | unknown_room
   | usage(example: Text)
+  | nothing_to_replay
 
 pub fn Refusal.explanation(self) -> Text {
   match self {
@@ -55,5 +56,6 @@ pub fn Refusal.explanation(self) -> Text {
       "There is no \"{word}\" here. Name a piece by its first word, as in linen or kilt."
     :unknown_room => "Sniff where? The rooms are wash, dry and iron."
     :usage(example) => "Put it like this: {example}"
+    :nothing_to_replay => "The skin's journey is only told once a game is over."
   }
 }
