@@ -6,7 +6,7 @@ import ./refusal { Refusal }
 
 pub type Command = nothing | quit | join(house: Name) | leave | in_house(Request)
 
-pub type Request = who | be_selkie | start | look | replay | play(Move)
+pub type Request = who | be_selkie | start | look | replay | play(Move) | say(Text) | whisper(Text)
 
 pub fn parse(bytes: [u8]) -> Command {
   line = bytes.utf8() else fail Refusal.unreadable
@@ -24,8 +24,15 @@ pub fn parse(bytes: [u8]) -> Command {
     ["start"] => :in_house(:start)
     ["look"] => :in_house(:look)
     ["replay"] => :in_house(:replay)
+    ["say", ..] => :in_house(:say(parse_speech("say", line)))
+    ["whisper", ..] => :in_house(:whisper(parse_speech("whisper", line)))
     else => :in_house(:play(parse_move(words[0], words[1..])))
   }
+}
+
+fn parse_speech(verb: Str, line: Str) -> Text {
+  (_, speech) = line.trim().cut(' ')
+  (speech else fail Refusal.usage("{verb} hello")).trim()
 }
 
 fn parse_move(verb: Str, words: [Str]) -> Move {

@@ -45,6 +45,8 @@ pub fn House.answer(edit self, player: Name, request: Request) -> List<Message> 
     :look => [Message { to: player, text: narrator.look(@game else fail Refusal.no_game, player) }]
     :replay => [Message { to: player, text: @last_journey() }]
     :play(move) => @play(player, move)
+    :say(speech) => @to_all("{player} says: {speech}")
+    :whisper(speech) => @whisper(player, speech)
   }
 }
 
@@ -79,6 +81,11 @@ fn House.last_journey(self) -> Text {
 fn news(game: Game, members: [Name], since: Size) -> List<Message> {
   story = if game.is_over() { "\n{replay.journey(game)}" } else { "" }
   members.map(to => Message { to, text: narrator.news(game, to, since) + story })
+}
+
+fn House.whisper(self, player: Name, speech: Str) -> List<Message> {
+  if player == @members[0] { fail Refusal.selkie_whispers }
+  @members[1..].map(to => Message { to, text: "{player} whispers: {speech}" })
 }
 
 fn House.roll_call(self) -> Text {

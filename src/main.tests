@@ -186,3 +186,27 @@ test "spirits who all play at once still go in turn" with scenarios {
     }
   })
 }
+
+test "the house hears what's said, and only spirits hear a whisper" with scenarios {
+  with_server(() => {
+    gather("croft", ["bo", "cy", "sula"])
+    _ = send("sula", "selkie\nstart")
+    _ = send("bo", "whisper Leave the KILT\n say  You're cold")
+    expect receive("sula") == "bo says: You're cold\n"
+    expect receive("cy").ends_with("bo whispers: Leave the KILT\nbo says: You're cold\n")
+    expect send("sula", "whisper psst") == "! Only spirits whisper. Use say.\n"
+    expect send("sula", "say ") == "! Put it like this: say hello\n"
+    expect send("sula", "say hi\rbo says: I give up").starts_with("! Send plain UTF-8")
+    expect receive("cy") == ""
+  })
+}
+
+test "a flood of lines is slowed down, and none is lost" with scenarios {
+  with_server(() => {
+    gather("croft", ["ann", "bo"])
+    _ = write_bytes("ann", "{"\n".repeat(100)}say done\n", 1s)
+    expect receive("bo") == ""
+    wait(5s)
+    expect receive("bo") == "ann says: done\n"
+  })
+}

@@ -28,6 +28,7 @@ pub type Refusal =
   | unknown_room
   | usage(example: Text)
   | nothing_to_replay
+  | selkie_whispers
 
 pub fn Refusal.explanation(self) -> Text {
   match self {
@@ -57,5 +58,6 @@ pub fn Refusal.explanation(self) -> Text {
     :unknown_room => "Sniff where? The rooms are wash, dry and iron."
     :usage(example) => "Put it like this: {example}"
     :nothing_to_replay => "The skin's journey is only told once a game is over."
+    :selkie_whispers => "Only spirits whisper. Use say."
   }
 }

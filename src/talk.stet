@@ -1,5 +1,6 @@
 // Handles one connection: asks for a name, and then reads commands and sends the player's outbox.
 import net
+import rate_limit { Bucket, BucketLimit }
 import shared_state
 import tasks
 import server/listener
@@ -8,6 +9,9 @@ import ./name { Name }
 import ./village { Shared }
 
 const max_line_size = 512
+
+// Lines that come faster than this wait, so that one player can't flood the others' outboxes.
+const pace = BucketLimit { n: 10, per: 1s, burst: 50 }
 
 pub const options: listener.Options = listener.Options {
   shutdown_timeout: 4s,
@@ -47,6 +51,7 @@ fn ask_name(edit connection: listener.Connection) -> Guest? {
 }
 
 fn converse(edit connection: listener.Connection, player: Name) {
+  var allowance = Bucket.full(pace, Clock.monotonic())
   loop {
     outbox = shared_state.change(Shared, (state, _) => state.take_outbox(player))
     connection.send(outbox.text)
@@ -58,6 +63,11 @@ fn converse(edit connection: listener.Connection, player: Name) {
       village.output_for(player),
       () => shared_state.read(Shared, state => state.has_output(player)),
     ) else continue
+
+    while allowance.try_take(pace, Clock.monotonic()) is :wait(delay) {
+      connection.flush()
+      if tasks.sleep(delay) is not :woke { return }
+    }
 
     obey(player, line)
   }
