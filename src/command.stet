@@ -4,7 +4,7 @@ import ./name { Name }
 import ./piece { Piece, Room }
 import ./refusal { Refusal }
 
-pub type Command = nothing | quit | join(house: Name) | leave | in_house(Request)
+pub type Command = nothing | help | quit | join(house: Name) | leave | in_house(Request)
 
 pub type Request = who | be_selkie | start | look | replay | play(Move) | say(Text) | whisper(Text)
 
@@ -16,8 +16,10 @@ pub fn parse(bytes: [u8]) -> Command {
   words = lowered.words().list()
   match words {
     [] => :nothing
+    ["help" | "rules" | "?", ..] => :help
     ["quit"] => :quit
     ["join", house] => :join(Name.of(house) else fail Refusal.bad_name)
+    ["join", ..] => fail Refusal.usage("join croft")
     ["leave"] => :leave
     ["who"] => :in_house(:who)
     ["selkie"] => :in_house(:be_selkie)

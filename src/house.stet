@@ -24,7 +24,8 @@ pub fn House.join(edit self, player: Name) -> List<Message> {
   if @is_playing() { fail Refusal.game_under_way }
   if @members.size > max_spirits { fail Refusal.house_full }
   @members.push(player)
-  @to_all("{player} comes in. {@roll_call()}")
+  hint = if @members.size > 1 { "\nType start when everyone is here." } else { "" }
+  @to_all("{player} comes in. {@roll_call()}{hint}")
 }
 
 pub fn House.leave(edit self, player: Name) -> List<Message> {

@@ -210,3 +210,12 @@ test "a flood of lines is slowed down, and none is lost" with scenarios {
     expect receive("bo") == "ann says: done\n"
   })
 }
+
+test "help fits a terminal, and needs no house" with scenarios {
+  with_server(() => {
+    arrive("ann")
+    rules = send("ann", "help")
+    expect rules.contains("1 layer in wash, 3 in dry or 2 in iron")
+    expect rules.lines().all(line => line.size <= 80)
+  })
+}

@@ -32,7 +32,7 @@ pub type Refusal =
 
 pub fn Refusal.explanation(self) -> Text {
   match self {
-    :unknown_command => "That isn't a command."
+    :unknown_command => "That isn't a command. Type help to see them."
     :unreadable => "Send plain UTF-8 text, without control characters."
     :not_a_wrapper(piece) => "The {piece.title} isn't a sheet, a sack or a basket."
     :not_in_sight(piece) => "The {piece.title} isn't lying in the open."

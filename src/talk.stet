@@ -33,7 +33,8 @@ pub fn handle_connection(edit connection: listener.Connection) {
 
   // A client that can't give a name is dropped, since it may be speaking some other protocol.
   guest = ask_name(edit connection) else return connection.send("! {name.rule}\n")
-  connection.send("Welcome, {guest.player}.\n")
+  connection.send("Welcome, {guest.player}. Type help for the rules.\n")
+  connection.send("To play, join the same house as your friends, by any name: join croft\n")
 
   // A player may wait a long time for a turn. TCP keepalive drops a dead one.
   connection.idle_timeout = forever

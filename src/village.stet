@@ -2,6 +2,7 @@
 import shared_state { SharedState, Table, Tx, Visitor }
 import tasks
 import ./command { Command }
+import ./help
 import ./house { House, Message }
 import ./name { Name }
 import ./refusal { Refusal }
@@ -43,6 +44,7 @@ pub fn Village.depart(edit self, edit tx: Tx, player: Name) {
 pub fn Village.obey(edit self, edit tx: Tx, player: Name, order: Command) {
   match order {
     :nothing => {}
+    :help => @tell(edit tx, player, help.text())
     :quit => {
       @tell(edit tx, player, "Fair winds.")
       @players.at_to_edit(player).outbox.is_last = true

@@ -1,0 +1,36 @@
+import ./game { breaths_per_bell, last_bell, max_breaths, sniff_cost, tricks_per_bell, unwrap_cost }
+import ./piece { Room }
+import ./tricks { stone }
+
+pub fn text() -> Text {
+  """
+    A selkie must find her sealskin in the laundry before the tide turns.
+    One to four house spirits keep it hidden in sheets, sacks and baskets.
+
+    The spirits take turns to play {tricks_per_bell} secret tricks. Then a bell rings, every
+    bundle moves on (wash > dry > iron > wash), and the selkie searches.
+    If the skin is still wrapped when she ends search number {last_bell}, the spirits win.
+
+    She sees only outer bundles and their weights. In pounds:
+      wrappers  sheet 2, sack 3, basket 4
+      heavy     skin, blanket, quilt, cloak, coat and kilt, 5 each
+      light     jersey 3, shawl 2, apron 1
+
+    THE SELKIE gains {breaths_per_bell} breaths at each bell, and can hold {max_breaths}.
+      sniff ROOM     {sniff_cost} breath. Finds the sea if the skin is there, under at most
+                     {Room.wash.sniff_depth} layer in wash, {Room.dry.sniff_depth} in dry or {Room.iron.sniff_depth} in iron
+      unwrap A       {unwrap_cost} breaths. Takes off an outer layer, as in: unwrap willow
+      wait           Ends her search, and saves the breaths that are left
+
+    A SPIRIT reaches any depth, but can't bare the skin or go over {stone} lb a bundle.
+      pack A in B    Puts A in a wrapper in the same room: pack kilt in linen
+      unpack A       Takes A out, and leaves it in the open
+      swap A with B  Exchanges two things in the same room
+      carry A        Takes an outer bundle on to the next room early
+      pass           Does nothing, though she can't tell
+
+    ANYONE
+      join HOUSE, leave, who, selkie (to take her part), start, look, replay,
+      say TEXT, whisper TEXT (among spirits), help, quit
+    """
+}
