@@ -1,8 +1,49 @@
-// Checks the built server over real sockets. PROGRAM is its path, and PORT is a free port.
+// Plays many full houses at once against the built server, over real sockets. PROGRAM is the
+// server's path, and PORT is a free port.
 import exec
 import net
 import settings
 import unix
+
+const house_count = 80
+
+type Client { socket: net.Conn, unread: Text = "" }
+
+fn Client.send(self, line: Str) { @socket.add("{line}\n".bytes) }
+
+// Reads up to the end of the wanted text.
+fn Client.hear(edit self, wanted: Str) {
+  while not @unread.contains(wanted) {
+    bytes = @socket.next() else panic("never heard {wanted}")
+    @unread.add(bytes.utf8_lossy())
+  }
+
+  @unread = @unread.cut_text(wanted).1 else panic("the text was just found")
+}
+
+// The first of the five clients is the selkie.
+fn fill_house(port: net.Port, house: Int) -> List<Client> {
+  var clients = List<Client>()
+  for seat in 0..5 {
+    var client = Client { socket: net.connect("127.0.0.1", port) }
+    client.hear("What is your name?")
+    client.send("h{house}p{seat}\njoin house{house}")
+    client.hear("comes in")
+    clients.push(client)
+  }
+
+  clients
+}
+
+fn play_bell(edit clients: List<Client>) {
+  for seat in 1..5 {
+    clients[seat].hear("> Your turn")
+    clients[seat].send("pass")
+  }
+
+  clients[0].hear("> Your")
+  clients[0].send("sniff wash\nsniff dry\nsniff iron")
+}
 
 fn main() {
   program = Env.get("PROGRAM") else panic("PROGRAM isn't set")
@@ -12,11 +53,23 @@ fn main() {
     else panic("the server didn't start")
   if Exec.stream(server, :output)?.next() is none { panic("the server didn't start") }
 
-  client = net.connect("127.0.0.1", port)
-  client.add("ann\nquit\n".bytes)
-  var heard = ""
-  while client.next() is some(bytes) { heard.add(bytes.utf8_lossy()) }
-  if not heard.contains("Welcome, ann.") { panic("no welcome") }
+  var houses = List<List<Client>>()
+  for house in 0..house_count { houses.push(fill_house(port, house)) }
+  for clients in houses { clients[0].send("start") }
+  for _ in 0..4 {
+    for edit clients in houses { play_bell(edit clients) }
+  }
+
+  // A line may have 512 bytes.
+  speech = "x".repeat(508)
+  for edit clients in houses {
+    for edit client in clients { client.hear("The spirits win! ***\n--- The skin's journey") }
+    clients[0].send("say {speech}")
+    for edit client in clients { client.hear("says: {speech}\n") }
+    clients[0].send("say {speech}x")
+    clients[0].hear("That line is too long.")
+    clients[1].hear("has left")
+  }
 
   // On Windows, :term is a kill.
   stopped = exec.stop(server, :term, 10s)
