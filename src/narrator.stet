@@ -13,6 +13,13 @@ pub fn news(game: Game, player: Name, since: Size) -> Text {
   events = game.history[since..].map(entry => entry.event)
   is_selkie = player == game.selkie
   var lines = events.map(event => if is_selkie { overheard(event) } else { describe(event) })
+  if events.has(:bell_rang(last_bell)) {
+    lines.push("The seals are calling. The tide is about to turn!")
+  }
+
+  if game.phase is :hiding(_) and events.any(event => event is :sniffed(_, _) | :unwrapped(_, _)) {
+    lines.push("Out of breath, she goes down to watch the tide.")
+  }
 
   turn_begins = if is_selkie {
     events.any(event => event is :dealt | :bell_rang(_))
@@ -94,6 +101,8 @@ fn sniff_note(room: Room) -> Text {
 fn insides(laundry: Laundry, wrapper: Piece) -> Text {
   contents = laundry.contents(wrapper)
   if contents.is_empty() { return "" }
+
+  // allow(may-not-terminate): each call goes a layer deeper, and nothing is inside itself.
   parts = contents.map(piece => "{label(piece)} {laundry.weight(piece)}{insides(laundry, piece)}")
   " [{parts.join(", ")}]"
 }

@@ -38,6 +38,19 @@ test "unwrapping shows the next layer only" {
     """
 }
 
+test "players hear why a search ended, and when the tide is near" {
+  var game = sample_game(["bo"])
+  for bell in 1..=4 {
+    pass_until_bell(edit game)
+    expect news(game, "sula", game.history.size - 1).contains("about to turn") == (bell == 4)
+    for sniff in 1..=3 {
+      game.play("sula", :sniff(:wash))
+      told = news(game, "sula", game.history.size - 1)
+      expect told.contains("Out of breath") == (sniff == 3 and bell < 4)
+    }
+  }
+}
+
 // All that the selkie is told during these tricks, if she looks after each one.
 fn heard_during(tricks: [Trick]) -> Text {
   var game = sample_game(["bo", "cy"]), heard = ""
