@@ -14,3 +14,16 @@
 5. Until the game is over, the selkie learns nothing but the outer bundles, their weights and what she sniffs.
 6. Nobody plays out of turn, the laundry keeps moving, and the selkie wins only by baring her skin before the tide turns.
 7. The replay shows where the skin really went.
+
+## Other rules that a player would notice
+- A name, of a player or a house, is up to 20 letters and digits, in any case. A client that answers the first question with anything else is disconnected, and so is one that's silent for a minute before it has a name. After that, silence is fine.
+- Whoever is first in a house is its selkie. Between games anyone there may take her part or start a game, and if she leaves, her part goes to the next in line.
+- Anyone who knows a house's name may join it, but not during a game. A house lasts until it's empty.
+- The spirits' order carries over from one bell to the next. If one leaves, the others take those turns. If the selkie or the last spirit leaves, nobody wins, and those who remain get the replay.
+- Each room starts with two bundles that could hold the skin, and an empty wrapper. The selkie sees them before the first trick.
+- During the spirits' turns, the selkie's `look` shows what she last saw.
+- A refused move costs nothing, and nobody else hears of it. A trick that changes nothing is refused, as is unwrapping an empty wrapper.
+- A wrapper that she takes off stays in its room, and the spirits can use it again.
+- Her search ends by itself when she has no breath left.
+- The replay leaves out passes and waits, and can be asked for until the next game starts.
+- A line of over 512 bytes ends the connection, as does falling 64 KiB behind in reading. After a burst of 50 lines, a player's lines are read at 10 a second. A line with a control character, even a tab, is refused.
