@@ -67,7 +67,7 @@ pub fn Laundry.weight(self, bundle: Piece) -> Int {
       + Piece.all.filter(piece => @is_inside(piece, bundle)).sum(piece => piece.weight)
 
   proof weight_splits(self, bundle, Piece.all)
-  prove Piece.all.count_of(bundle) == 1 by { cases bundle }
+  prove Piece.all.count_of(bundle) == 1
   Piece.all.sum(piece => if @is_part_of(piece, bundle) { piece.weight } else { 0 })
 }
 

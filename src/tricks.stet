@@ -1,5 +1,5 @@
 // What a spirit may do to the laundry in one turn.
-import ./laundry { Laundry, Spot, inside_is_transitive, nothing_is_inside_itself }
+import ./laundry { Laundry, Spot }
 import ./piece { Piece }
 import ./refusal { Refusal }
 

@@ -15,12 +15,6 @@ proof fn less_inside_weighs_less(less: Laundry, more: Laundry, bundle: Piece) {
   }
 
   claim less.weight(bundle) <= more.weight(bundle)
-
-  sum_le(
-    Piece.all,
-    piece => if less.is_part_of(piece, bundle) { piece.weight } else { 0 },
-    piece => if more.is_part_of(piece, bundle) { piece.weight } else { 0 },
-  )
 }
 
 // `after` has the piece where it ends up when the bundle is put at `to`.
@@ -57,16 +51,9 @@ proof fn stays_real(before: [Spot], after: [Spot], bundle: Piece, to: Spot, piec
     } else if depth < to.wrappers.size {
       // This wrapper was already at `to`.
       prove wrapper == to.wrappers[depth]
-      prove wrapper != bundle and not before[Int(wrapper)].wrappers.has(bundle)
     } else {
       // This wrapper came along with the bundle.
-      start = before[Int(bundle)].wrappers.size
-      old_depth = depth - to.wrappers.size + start
-      prove wrapper == was.wrappers[old_depth]
-      prove was.wrappers[start] == bundle
-      prove before[Int(wrapper)].wrappers == was.wrappers[..old_depth]
-      prove wrapper == bundle or before[Int(wrapper)].wrappers[start] == bundle
-      prove after[Int(wrapper)].wrappers == to.wrappers + was.wrappers[start..old_depth]
+      prove wrapper == was.wrappers[depth - to.wrappers.size + before[Int(bundle)].wrappers.size]
     }
   }
 }

@@ -8,8 +8,6 @@ proof fn outweighs_among(laundry: Laundry, inner: Piece, outer: Piece, pieces: [
 
   if pieces.last() is some(last) {
     outweighs_among(laundry, inner, outer, pieces[..pieces.size - 1])
-    nothing_is_inside_itself(laundry, outer)
-    if laundry.is_inside(last, inner) { inside_is_transitive(laundry, last, inner, outer) }
   }
 }
 
