@@ -84,6 +84,30 @@ fn Game.turn_refusal(self, player: Name, move: Move) -> Refusal? {
   if player != due { :not_your_turn(due) } else { none }
 }
 
+spec fn unwrap_refusal(seen: [Bundle], breaths: Int, wrapper: Piece) -> Refusal? {
+  if not wrapper.is_wrapper() { return :not_a_wrapper(wrapper) }
+  if not is_listed(seen, wrapper) { return :not_in_sight(wrapper) }
+  if seen.any(bundle => bundle.outside == wrapper and bundle.weight == wrapper.weight) {
+    return :empty(wrapper)
+  }
+
+  if breaths < 2 { :out_of_breath } else { none }
+}
+
+// The event tells of each thing that the wrapper held directly, with its weight, and of no other.
+spec fn tells_contents(event: Event, laundry: Laundry, wrapper: Piece) -> Bool {
+  :unwrapped(opened, found) = event else return false
+  opened == wrapper
+    and every piece: Piece {
+      is_listed(found, piece) == laundry.contents(wrapper).has(piece)
+    }
+    and every bundle in found { bundle.weight == laundry.weight(bundle.outside) }
+}
+
+spec fn is_listed(bundles: [Bundle], piece: Piece) -> Bool {
+  bundles.any(bundle => bundle.outside == piece)
+}
+
 pub fn Game.play(edit self, player: Name, move: Move) {
   // A move that's refused costs nothing.
   claim if fails { self == old self }
@@ -109,6 +133,15 @@ pub fn Game.play(edit self, player: Name, move: Move) {
 
   claim if succeeds and move is :sniff(room) {
     @history[@history.size - 1].event == :sniffed(room, (old @laundry).smells_of_sea(room))
+  }
+
+  // Whether she may unwrap a piece, and why not, follows from the outer bundles and her breath.
+  claim if move is :unwrap(wrapper) and player == old @selkie and old @phase is :searching {
+    if unwrap_refusal(old @seen, old @breaths, wrapper) is some(why) { fails why } else { succeeds }
+  }
+
+  claim if succeeds and move is :unwrap(wrapper) {
+    tells_contents(@history[@history.size - 1].event, old @laundry, wrapper)
   }
 
   if @turn_refusal(player, move) is some(refusal) { fail refusal }
@@ -157,18 +190,32 @@ fn Game.sniff(edit self, room: Room) {
 
 fn Game.unwrap(edit self, wrapper: Piece) {
   proved require @phase is :searching
+  claim if unwrap_refusal(old @seen, old @breaths, wrapper) is some(why) {
+    fails why
+  } else {
+    succeeds
+  }
+
+  claim if succeeds {
+    tells_contents(@history[@history.size - 1].event, old @laundry, wrapper)
+  }
 
   // She can tell each of these from what she sees, so a refusal gives nothing away.
   if not wrapper.is_wrapper() { fail Refusal.not_a_wrapper(wrapper) }
   if not @laundry.is_bare(wrapper) { fail Refusal.not_in_sight(wrapper) }
   contents = @laundry.contents(wrapper)
+  proof laundry.weight_tells_if_empty(@laundry, wrapper)
   if contents.is_empty() { fail Refusal.empty(wrapper) }
   if @breaths < unwrap_cost { fail Refusal.out_of_breath }
 
   @breaths -= unwrap_cost
+  spec before = @laundry
   @laundry.unwrap(wrapper)
   @seen = @laundry.outer_bundles()
   found = @seen.filter(bundle => contents.has(bundle.outside))
+  prove every piece in contents { @laundry.is_bare(piece) }
+  prove every piece: Piece { is_listed(found, piece) == contents.has(piece) }
+  prove every piece in contents { @laundry.weight(piece) == before.weight(piece) }
   @history.push(entry(:unwrapped(wrapper, found), @laundry))
   if @laundry.is_bare(:skin) { @phase = :over(:skin_found) }
 }

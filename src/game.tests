@@ -53,6 +53,15 @@ test "moves out of turn, and pointless ones, are refused" {
   expect game.play("sula", :unwrap(:linen)) fails :out_of_breath
 }
 
+test "a wrapper that's out of sight is refused alike, full or empty" {
+  var game = sample_game(["a"])
+  play_all(edit game, [:trick(:pack(:cotton, :flour))])
+  pass_until_bell(edit game)
+  for wrapper in [Piece.cotton, :linen, :flannel] {
+    expect game.play("sula", :unwrap(wrapper)) fails :not_in_sight(wrapper)
+  }
+}
+
 test "the game goes on until a whole side has left" {
   var game = sample_game(["a", "b"])
   game.withdraw("a")

@@ -50,6 +50,10 @@ pub fn Laundry.is_part_of(self, piece: Piece, bundle: Piece) -> Bool {
 
 // The pieces that are directly inside the wrapper.
 pub fn Laundry.contents(self, wrapper: Piece) -> List<Piece> {
+  claim every piece: Piece {
+    result.has(piece) == (@is_inside(piece, wrapper) and @layers(piece) == @layers(wrapper) + 1)
+  }
+
   Piece.all.filter(piece => @spot(piece).wrappers.last() == wrapper)
 }
 
@@ -81,7 +85,9 @@ pub fn Laundry.outer_bundles(self) -> List<Bundle> {
     bundle.room == @room(bundle.outside) and bundle.weight == @weight(bundle.outside)
   }
 
-  // The order is fixed, so that it says nothing about what was handled last.
+  // Each is listed once, in a fixed order, which says nothing about what was handled last.
+  claim result.map(bundle => bundle.outside) == Piece.all.filter(piece => @is_bare(piece))
+
   bare = Piece.all.filter(piece => @is_bare(piece))
   bare.map(piece => Bundle { outside: piece, room: @room(piece), weight: @weight(piece) })
 }
@@ -132,6 +138,9 @@ pub fn Laundry.unwrap(edit self, wrapper: Piece) {
   }
 
   claim every bundle: Piece { @weight(bundle) <= (old self).weight(bundle) }
+  claim every bundle: Piece {
+    bundle == wrapper or @weight(bundle) == (old self).weight(bundle)
+  }
 
   spec before = self
   @spots = @spots.map(spot => if spot.wrappers.first() == wrapper {
@@ -142,6 +151,12 @@ pub fn Laundry.unwrap(edit self, wrapper: Piece) {
 
   prove every bundle: Piece { @weight(bundle) <= before.weight(bundle) } by {
     less_inside_weighs_less(self, before, bundle)
+  }
+
+  prove every bundle: Piece {
+    if bundle != wrapper { before.weight(bundle) <= @weight(bundle) }
+  } by {
+    less_inside_weighs_less(before, self, bundle)
   }
 }
 
@@ -163,4 +178,21 @@ pub proof fn nothing_is_inside_itself(laundry: Laundry, piece: Piece) {
 pub proof fn inside_is_transitive(laundry: Laundry, inner: Piece, middle: Piece, outer: Piece) {
   require laundry.is_inside(inner, middle), laundry.is_inside(middle, outer)
   claim laundry.is_inside(inner, outer)
+}
+
+// So whether an outer wrapper is empty is no secret.
+pub proof fn weight_tells_if_empty(laundry: Laundry, wrapper: Piece) {
+  claim laundry.contents(wrapper).is_empty() == (laundry.weight(wrapper) == wrapper.weight)
+
+  if Piece.all.first_where(piece => laundry.is_inside(piece, wrapper)) is some(piece) {
+    // Something is inside, so either that or one of its wrappers is directly inside.
+    depth = laundry.layers(wrapper) + 1
+    outermost = laundry.spot(piece).wrappers.get(depth) else piece
+    prove laundry.spot(piece).wrappers[depth - 1] == wrapper
+    prove laundry.contents(wrapper).has(outermost)
+    prove laundry.weight(wrapper) > wrapper.weight
+  } else {
+    filter_none(Piece.all, piece => laundry.is_inside(piece, wrapper))
+    prove laundry.weight(wrapper) == wrapper.weight
+  }
 }

@@ -38,6 +38,16 @@ test "unwrapping shows the next layer only" {
     """
 }
 
+test "unwrapping shows all that the wrapper held" {
+  var game = sample_game(["bo"])
+  play_all(edit game, [:trick(:pack(:apron, :flour)), :trick(:pack(:cotton, :flour))])
+  pass_until_bell(edit game)
+  game.play("sula", :unwrap(:flour))
+  expect news(game, each("sula", "bo"), game.history.size - 1).starts_with(
+    "The selkie unwraps the flour sack: cotton sheet (2 lb), kilt (5 lb), apron (1 lb).\n"
+  )
+}
+
 test "players hear why a search ended, and when the tide is near" {
   var game = sample_game(["bo"])
   for bell in 1..=4 {
