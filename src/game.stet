@@ -44,6 +44,8 @@ pub type Game {
   claim 1 <= @spirits.size <= 4 and not @spirits.has(@selkie)
   claim 0 <= @breaths <= max_breaths
   claim 0 <= @bells <= last_bell and if @phase is :hiding(_) { @bells < last_bell }
+  claim if @phase is :hiding(tricks_left) { 1 <= tricks_left <= tricks_per_bell }
+  claim if @phase is :searching { @bells >= 1 }
   claim tricks.can_be_lifted(@laundry)
   // The selkie has won exactly when her skin lies bare, and the tide never turns early.
   claim (@phase is :over(:skin_found)) == @laundry.is_bare(:skin)
@@ -154,8 +156,6 @@ pub fn Game.play(edit self, player: Name, move: Move) {
 
   if @phase is :searching and (move is :wait or @breaths == 0) {
     @phase = if @bells == last_bell { :over(:tide_turned) } else { :hiding(tricks_per_bell) }
-  } else if @phase is :hiding(0) {
-    @ring_bell()
   }
 }
 
@@ -164,8 +164,8 @@ fn Game.play_trick(edit self, trick: Trick) {
   @laundry = tricks.played(@laundry, trick)
   spirit = @spirits.remove(0)
   @spirits.push(spirit)
-  @phase = :hiding(tricks_left - 1)
   @history.push(entry(:tricked(spirit, trick), @laundry))
+  if tricks_left == 1 { @ring_bell() } else { @phase = :hiding(tricks_left - 1) }
 }
 
 fn Game.ring_bell(edit self) {
@@ -222,6 +222,14 @@ fn Game.unwrap(edit self, wrapper: Piece) {
 
 // The other spirits share out the turns of one who leaves. If a whole side has gone, the game ends.
 pub fn Game.withdraw(edit self, player: Name) {
+  claim if old @phase is :over(_) {
+    self == old self
+  } else if player == old @selkie or (old @spirits).all(spirit => spirit == player) {
+    self == Game { ..old self, phase: :over(:abandoned) }
+  } else {
+    self == Game { ..old self, spirits: (old @spirits).filter(spirit => spirit != player) }
+  }
+
   if @is_over() { return }
   others = @spirits.filter(spirit => spirit != player)
   if player == @selkie or others.is_empty() {

@@ -7,6 +7,7 @@ import net
 import tasks
 import server/listener
 import ./talk
+import ./turns
 import ./village { Shared }
 
 data Options is cli.Cli {

@@ -1,0 +1,143 @@
+// Proves how a game moves along. Nothing calls this code. The numbers are written out, so that a
+// slip in one of the game's constants doesn't change the rule too.
+import ./game { Game, Move }
+import ./laundry { Laundry }
+import ./name { Name }
+import ./piece { Piece, Room }
+import ./tricks { Trick }
+
+pub fn after(game: Game, player: Name, move: Move) -> Game {
+  var next = copy game
+  next.play(player, move)
+  next
+}
+
+pub proof fn game_begins_with_four_tricks(selkie: Name, spirits: [Name], laundry: Laundry) {
+  require 1 <= spirits.size <= 4 and not spirits.has(selkie)
+  require tricks.can_be_lifted(laundry) and not laundry.is_bare(:skin)
+  claim if Game(selkie, spirits, laundry) returns game {
+    game.selkie == selkie
+      and game.spirits == spirits
+      and game.laundry == laundry
+      and game.phase == :hiding(4)
+      and game.bells == 0
+      and game.breaths == 0
+  }
+}
+
+// So a game is never stuck.
+pub proof fn whoever_is_due_can_move(game: Game) {
+  claim if game.phase is :hiding(_) { after(game, game.spirits[0], :trick(:pass)) succeeds }
+  claim if game.phase is :searching { after(game, game.selkie, :wait) succeeds }
+}
+
+// The spirit goes to the back of the line, and the fourth trick rings the bell.
+pub proof fn trick_passes_the_turn(game: Game, player: Name, trick: Trick) {
+  claim if after(game, player, :trick(trick)) returns next {
+    next.selkie == game.selkie and next.spirits == game.spirits[1..] + [player]
+  }
+
+  claim if after(game, player, :trick(trick)) returns next and game.phase is :hiding(tricks_left) {
+    if tricks_left == 1 {
+      next.phase is :searching
+        and next.bells == game.bells + 1
+        and next.breaths == min(game.breaths + 3, 8)
+        and has_moved_on(tricks.played(game.laundry, trick), next.laundry)
+    } else {
+      next.phase == :hiding(tricks_left - 1)
+        and next.bells == game.bells
+        and next.breaths == game.breaths
+        and next.laundry == tricks.played(game.laundry, trick)
+    }
+  }
+}
+
+spec fn has_moved_on(before: Laundry, now: Laundry) -> Bool {
+  every piece: Piece {
+    now.spot(piece).wrappers == before.spot(piece).wrappers
+      and (before.room(piece), now.room(piece)) is (:wash, :dry) | (:dry, :iron) | (:iron, :wash)
+  }
+}
+
+// She pays for each move, and searches until she wins, waits or has no breath left.
+pub proof fn search_spends_breath(game: Game, player: Name, move: Move) {
+  require move is not :trick(_)
+  claim if after(game, player, move) returns next {
+    next.selkie == game.selkie
+      and next.spirits == game.spirits
+      and next.bells == game.bells
+      and next.breaths == game.breaths - cost(move)
+      and (move is :unwrap(_) or next.laundry == game.laundry)
+  }
+
+  claim if after(game, player, move) returns next and not next.laundry.is_bare(:skin) {
+    if move is not :wait and next.breaths > 0 {
+      next.phase is :searching
+    } else if game.bells == 4 {
+      next.phase is :over(:tide_turned)
+    } else {
+      next.phase is :hiding(4)
+    }
+  }
+}
+
+spec fn cost(move: Move) -> Int {
+  match move {
+    :sniff(_) => 1
+    :unwrap(_) => 2
+    :wait | :trick(_) => 0
+  }
+}
+
+// Whatever is played, a game is over within 52 moves.
+pub proof fn game_ends(game: Game, player: Name, move: Move) {
+  claim 0 <= most_moves_left(game) <= 52
+  claim if after(game, player, move) returns next { most_moves_left(next) < most_moves_left(game) }
+}
+
+// Each bell allows four tricks, and a search of at most nine moves.
+spec fn most_moves_left(game: Game) -> Int {
+  match game.phase {
+    :hiding(tricks_left) => tricks_left + 9 + 13 * (3 - game.bells)
+    :searching => game.breaths + 1 + 13 * (4 - game.bells)
+    :over(_) => 0
+  }
+}
+
+// Given the breath, she can always take the outermost layer off her skin.
+pub proof fn skin_can_be_unwrapped(game: Game, outermost: Piece) {
+  require game.phase is :searching and game.breaths >= 2
+  require game.laundry.spot(:skin).wrappers.first() == outermost
+  claim after(game, game.selkie, :unwrap(outermost)) succeeds
+  claim if after(game, game.selkie, :unwrap(outermost)) returns next {
+    next.laundry.layers(:skin) == game.laundry.layers(:skin) - 1
+  }
+
+  prove outermost.is_wrapper() and game.laundry.is_bare(outermost)
+  prove game.laundry.is_inside(:skin, outermost)
+  prove game.laundry.weight(outermost) > outermost.weight
+
+  laundry.weight_tells_if_empty(game.laundry, outermost)
+}
+
+// However the spirits have buried the skin, a selkie with full lungs who knows where it is can dig
+// it out in one turn.
+pub fn can_dig_out_skin(start: Game) -> Bool {
+  proved require start.phase is :searching and start.breaths == 8
+  claim succeeds and result
+  claim terminates
+
+  proof tricks.skin_is_never_deep(start.laundry)
+  var game = start
+  while game.laundry.spot(:skin).wrappers.first() is some(outermost) {
+    invariant game.phase is :searching or game.laundry.is_bare(:skin)
+    invariant game.breaths >= 2 * game.laundry.layers(:skin)
+    decreases game.laundry.layers(:skin)
+
+    proof skin_can_be_unwrapped(game, outermost)
+    proof search_spends_breath(game, game.selkie, :unwrap(outermost))
+    game = after(game, game.selkie, :unwrap(outermost))
+  }
+
+  game.phase is :over(:skin_found)
+}
