@@ -3,6 +3,7 @@
 import exec
 import net
 import settings
+import tasks
 import unix
 
 const house_count = 80
@@ -14,7 +15,7 @@ fn Client.send(self, line: Str) { @socket.add("{line}\n".bytes) }
 // Reads up to the end of the wanted text.
 fn Client.hear(edit self, wanted: Str) {
   while not @unread.contains(wanted) {
-    bytes = @socket.next() else panic("never heard {wanted}")
+    :whole(some(bytes)) = tasks.within(60s, () => @socket.next()) else panic("never heard {wanted}")
     @unread.add(bytes.utf8_lossy())
   }
 
@@ -35,12 +36,14 @@ fn fill_house(port: net.Port, house: Int) -> List<Client> {
   clients
 }
 
-fn play_bell(edit clients: List<Client>) {
+fn play_bell(edit clients: List<Client>, bell: Int) {
   for seat in 1..5 {
     clients[seat].hear("> Your turn")
     clients[seat].send("pass")
   }
 
+  // Her last search left prompts unread, so only the bell shows that it's her turn.
+  clients[0].hear("Bell {bell} of 4 rings")
   clients[0].hear("> Your")
   clients[0].send("sniff wash\nsniff dry\nsniff iron")
 }
@@ -56,8 +59,8 @@ fn main() {
   var houses = List<List<Client>>()
   for house in 0..house_count { houses.push(fill_house(port, house)) }
   for clients in houses { clients[0].send("start") }
-  for _ in 0..4 {
-    for edit clients in houses { play_bell(edit clients) }
+  for bell in 1..=4 {
+    for edit clients in houses { play_bell(edit clients, bell) }
   }
 
   // A line may have 512 bytes.
