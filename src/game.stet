@@ -114,6 +114,10 @@ pub fn Game.play(edit self, player: Name, move: Move) {
   // A move that's refused costs nothing.
   claim if fails { self == old self }
 
+  // Nobody changes sides, and a game that's over stays over.
+  claim @selkie == old @selkie and is_permutation(@spirits, old @spirits)
+  claim if old @phase is :over(_) { fails :no_game }
+
   // Nobody plays out of turn, or for the other side.
   claim if succeeds and move is :trick(_) { old @phase is :hiding(_) and player == old @spirits[0] }
   claim if succeeds and move is not :trick(_) { old @phase is :searching and player == old @selkie }

@@ -7,11 +7,20 @@ import ./narrator
 import ./refusal { Refusal }
 import ./replay
 
+part proofs/house
+
 pub data Message { to: Name, text: Text }
 
 // The first member is the selkie, and the rest are spirits. A game that's over is kept until the
 // next one starts.
 pub type House { name: Name, members: List<Name> = [], game: Game? = none }
+  // During a game, the members are its players and nobody else, and the first is its selkie.
+  claim if @game is some(game) and not game.is_over() {
+    @members.size > 0
+      and @members[0] == game.selkie
+      and every seat in 1..@members.size { game.spirits.has(@members[seat]) }
+      and every spirit in game.spirits { @members.has(spirit) }
+  }
 
 pub fn House.new(name: Name) -> House { House { name } }
 
@@ -29,12 +38,25 @@ pub fn House.join(edit self, player: Name) -> List<Message> {
 }
 
 pub fn House.leave(edit self, player: Name) -> List<Message> {
+  was_playing = @is_playing()
+  spec seated = @members
+  if edit @game is some(game) { game.withdraw(player) }
+  proof keeps_seats(@members, player)
+  prove if @game is some(game) and not game.is_over() {
+    seated[0] != player
+      and every member in seated[1..] { member == player or game.spirits.has(member) }
+  }
+
   @members.retain(member => member != player)
+  prove @members == seated.filter(member => member != player)
+  prove if @game is some(game) and not game.is_over() {
+    every seat in 1..@members.size { @members[seat] != player and seated[1..].has(@members[seat]) }
+  }
+
   if @is_empty() { return [] }
   notices = @to_all("{player} has left. {@roll_call()}")
-  edit game = @game else return notices
-  if game.is_over() { return notices }
-  game.withdraw(player)
+  if not was_playing { return notices }
+  game = @game else return notices
   notices + news(game, @members, game.history.size)
 }
 
@@ -85,6 +107,11 @@ fn news(game: Game, members: [Name], since: Size) -> List<Message> {
 }
 
 fn House.whisper(self, player: Name, speech: Str) -> List<Message> {
+  // The selkie never hears one.
+  claim if succeeds and @game is some(game) and not game.is_over() {
+    every message in result { message.to != game.selkie }
+  }
+
   if player == @members[0] { fail Refusal.selkie_whispers }
   @members[1..].map(to => Message { to, text: "{player} whispers: {speech}" })
 }

@@ -1,0 +1,38 @@
+fn house_of(players: [Name]) -> House {
+  var house = House("croft")
+  for player in players { _ = house.join(player) }
+  house
+}
+
+test "nobody joins during a game, even where there's room" {
+  players: List<Name> = ["sula", "bo", "cy", "di"]
+  var house = house_of(players[..each(2..5)])
+  _ = house.answer("bo", :start)
+  expect house.join("spy") fails :game_under_way
+}
+
+test "the selkie's part changes hands, and the rest keep their order" {
+  var house = house_of(["ann", "bo", "cy", "di"])
+  _ = house.answer("cy", :be_selkie)
+  expect house.members == ["cy", "ann", "bo", "di"]
+  _ = house.leave("cy")
+  expect house.members == ["ann", "bo", "di"]
+}
+
+test "a replay is sent once, and is kept until the next game, whoever comes and goes" {
+  var house = house_of(["sula", "bo", "cy"])
+  _ = house.answer("bo", :start)
+  farewells = house.leave("sula")
+  story = house.answer("bo", :replay)[0].text
+  expect farewells.filter(message => message.text.ends_with(story)).map(message => message.to)
+    == ["bo", "cy"]
+
+  expect house.leave("cy") == [
+    Message { to: "bo", text: "cy has left. House croft: the selkie is bo. Spirits: none yet." },
+  ]
+
+  _ = house.join("di")
+  expect house.answer("di", :replay) == [Message { to: "di", text: story }]
+  _ = house.answer("di", :start)
+  expect house.answer("di", :replay) fails :nothing_to_replay
+}
