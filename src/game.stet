@@ -72,6 +72,18 @@ fn entry(event: Event, laundry: Laundry) -> Entry { Entry { event, skin: laundry
 
 pub fn Game.is_over(self) -> Bool { @phase is :over(_) }
 
+// What has happened, from entry `since` on.
+pub fn Game.events(self, since: Size) -> List<Event> { @history[since..].map(entry => entry.event) }
+
+// The same, as the selkie knows it. She can't tell a trick from a pass.
+pub fn Game.events_for_selkie(self, since: Size) -> List<Event> {
+  @history[since..].map(entry => if entry.event is :tricked(spirit, _) {
+    :tricked(spirit, :pass)
+  } else {
+    entry.event
+  })
+}
+
 // This looks at nothing that's hidden, so the selkie can't probe the laundry with moves out of
 // turn.
 fn Game.turn_refusal(self, player: Name, move: Move) -> Refusal? {
@@ -104,6 +116,10 @@ spec fn tells_contents(event: Event, laundry: Laundry, wrapper: Piece) -> Bool {
       is_listed(found, piece) == laundry.contents(wrapper).has(piece)
     }
     and every bundle in found { bundle.weight == laundry.weight(bundle.outside) }
+}
+
+pub spec fn newly_seen(before: [Bundle], now: [Bundle]) -> [Bundle] {
+  now.filter(bundle => not is_listed(before, bundle.outside))
 }
 
 spec fn is_listed(bundles: [Bundle], piece: Piece) -> Bool {
@@ -148,6 +164,11 @@ pub fn Game.play(edit self, player: Name, move: Move) {
 
   claim if succeeds and move is :unwrap(wrapper) {
     tells_contents(@history[@history.size - 1].event, old @laundry, wrapper)
+  }
+
+  claim if succeeds and move is :unwrap(_) {
+    @history[@history.size - 1].event is :unwrapped(_, found)
+      and found == newly_seen(old @seen, @seen)
   }
 
   if @turn_refusal(player, move) is some(refusal) { fail refusal }
@@ -204,6 +225,11 @@ fn Game.unwrap(edit self, wrapper: Piece) {
     tells_contents(@history[@history.size - 1].event, old @laundry, wrapper)
   }
 
+  claim if succeeds {
+    @history[@history.size - 1].event is :unwrapped(_, found)
+      and found == newly_seen(old @seen, @seen)
+  }
+
   // She can tell each of these from what she sees, so a refusal gives nothing away.
   if not wrapper.is_wrapper() { fail Refusal.not_a_wrapper(wrapper) }
   if not @laundry.is_bare(wrapper) { fail Refusal.not_in_sight(wrapper) }
@@ -214,12 +240,18 @@ fn Game.unwrap(edit self, wrapper: Piece) {
 
   @breaths -= unwrap_cost
   spec before = @laundry
+  spec seen_before = @seen
   @laundry.unwrap(wrapper)
   @seen = @laundry.outer_bundles()
   found = @seen.filter(bundle => contents.has(bundle.outside))
   prove every piece in contents { @laundry.is_bare(piece) }
   prove every piece: Piece { is_listed(found, piece) == contents.has(piece) }
   prove every piece in contents { @laundry.weight(piece) == before.weight(piece) }
+  proof filter_same(
+    @seen,
+    bundle => contents.has(bundle.outside),
+    bundle => not is_listed(seen_before, bundle.outside),
+  )
   @history.push(entry(:unwrapped(wrapper, found), @laundry))
   if @laundry.is_bare(:skin) { @phase = :over(:skin_found) }
 }

@@ -6,8 +6,9 @@ import ./name { Name }
 import ./narrator
 import ./refusal { Refusal }
 import ./replay
+import ./turns
 
-part proofs/house
+part secrecy, proofs/house
 
 pub data Message { to: Name, text: Text }
 
@@ -30,6 +31,10 @@ fn House.is_playing(self) -> Bool { @game is some(game) and not game.is_over() }
 
 pub fn House.join(edit self, player: Name) -> List<Message> {
   // A newcomer would see inside the bundles, and might be the selkie on a second connection.
+  claim if old @game is some(game) and not game.is_over() {
+    fails :game_under_way and self == old self
+  }
+
   if @is_playing() { fail Refusal.game_under_way }
   if @members.size > max_spirits { fail Refusal.house_full }
   @members.push(player)
@@ -61,6 +66,8 @@ pub fn House.leave(edit self, player: Name) -> List<Message> {
 }
 
 pub fn House.answer(edit self, player: Name, request: Request) -> List<Message> {
+  claim if fails { self == old self }
+
   match request {
     :who => [Message { to: player, text: @roll_call() }]
     :be_selkie => @make_selkie(player)
@@ -90,6 +97,17 @@ fn House.start(edit self) -> List<Message> {
 }
 
 fn House.play(edit self, player: Name, move: Move) -> List<Message> {
+  claim @name == old @name and @members == old @members
+  claim if old @game is some(game) {
+    if turns.after(game, player, move) returns next {
+      succeeds and @game == next and result == news(next, @members, game.history.size)
+    }
+  }
+
+  claim if old @game is some(game) and turns.after(game, player, move) fails why {
+    fails why and @game == game
+  }
+
   edit game = @game else fail Refusal.no_game
   since = game.history.size
   game.play(player, move)

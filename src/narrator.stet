@@ -10,8 +10,8 @@ pub fn look(game: Game, player: Name) -> Text { "{view(game, player)}\n{status(g
 
 // What to tell a player of the history from entry `since` on.
 pub fn news(game: Game, player: Name, since: Size) -> Text {
-  events = game.history[since..].map(entry => entry.event)
   is_selkie = player == game.selkie
+  events = if is_selkie { game.events_for_selkie(since) } else { game.events(since) }
   var lines = events.map(event => if is_selkie { overheard(event) } else { describe(event) })
   if events.has(:bell_rang(last_bell)) {
     lines.push("The seals are calling. The tide is about to turn!")

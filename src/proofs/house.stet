@@ -15,3 +15,41 @@ proof fn keeps_seats(members: [Name], leaver: Name) {
     prove left == [members[0]] + members[1..].filter(member => member != leaver)
   }
 }
+
+proof fn refusals_are_alike(a: Game, b: Game, move: Move) {
+  require games_look_alike(a, b)
+  claim if turns.after(a, a.selkie, move) fails why { turns.after(b, b.selkie, move) fails why }
+}
+
+proof fn tricks_sound_alike(a: Game, b: Game, player: Name, trick_a: Trick, trick_b: Trick) {
+  require games_look_alike(a, b)
+  claim if turns.after(a, player, :trick(trick_a)) returns next_a
+      and turns.after(b, player, :trick(trick_b)) returns next_b {
+    if next_a.phase is :hiding(_)
+        or next_a.laundry.outer_bundles() == next_b.laundry.outer_bundles() {
+      games_look_alike(next_a, next_b)
+        and next_a.events_for_selkie(a.history.size) == next_b.events_for_selkie(a.history.size)
+    }
+  }
+}
+
+proof fn searches_go_alike(a: Game, b: Game, player: Name, move: Move) {
+  require games_look_alike(a, b) and move is not :trick(_)
+  require if move is :sniff(room) {
+    a.laundry.smells_of_sea(room) == b.laundry.smells_of_sea(room)
+  }
+
+  claim if turns.after(a, player, move) returns next_a
+      and turns.after(b, player, move) returns next_b {
+    if move is not :unwrap(_) or next_a.laundry.outer_bundles() == next_b.laundry.outer_bundles() {
+      games_look_alike(next_a, next_b)
+        and next_a.events_for_selkie(a.history.size) == next_b.events_for_selkie(a.history.size)
+    }
+  }
+}
+
+proof fn news_is_alike(a: Game, b: Game, since: Size) {
+  require games_look_alike(a, b) and since <= a.history.size
+  require a.events_for_selkie(since) == b.events_for_selkie(since)
+  claim narrator.news(a, a.selkie, since) == narrator.news(b, a.selkie, since)
+}
