@@ -10,7 +10,10 @@ pub fn deal(seed: Int) -> Laundry {
   wrappers = shuffled(edit rng, piece => piece.is_wrapper())
   heavy = shuffled(edit rng, piece => piece.weight == Piece.skin.weight)
   light = shuffled(edit rng, piece => not piece.is_wrapper() and piece.weight < Piece.skin.weight)
+  lay_out(wrappers, heavy, light)
+}
 
+fn lay_out(wrappers: [Piece], heavy: [Piece], light: [Piece]) -> Laundry {
   var laundry = Laundry()
   for at, room in Room.all {
     share = wrappers[4 * at..4 * at + 4]

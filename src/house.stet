@@ -88,6 +88,15 @@ fn House.make_selkie(edit self, player: Name) -> List<Message> {
 }
 
 fn House.start(edit self) -> List<Message> {
+  // Every game is dealt from a fresh seed, out of too many to guess or to search.
+  claim before deal(seed) {
+    last Random.below(choices) returned drawn and drawn == seed and choices >= 1 << 62
+  }
+
+  claim if succeeds {
+    @game is some(game) and last deal returned laundry and game.laundry == laundry
+  }
+
   if @is_playing() { fail Refusal.game_under_way }
   if @members.size < 2 { fail Refusal.no_spirits }
   game = Game(@members[0], @members[1..], deal(Random.below(Int.max_value())))

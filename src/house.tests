@@ -1,3 +1,5 @@
+import ./piece { Room }
+
 fn house_of(players: [Name]) -> House {
   var house = House("croft")
   for player in players { _ = house.join(player) }
@@ -35,4 +37,19 @@ test "a replay is sent once, and is kept until the next game, whoever comes and 
   expect house.answer("di", :replay) == [Message { to: "di", text: story }]
   _ = house.answer("di", :start)
   expect house.answer("di", :replay) fails :nothing_to_replay
+}
+
+test "the skin starts in each of the six bundles, in one house's games or in many houses'" {
+  is_same_house = each(true, false)
+  var house = house_of(["sula"]), starts = Set<(Room, Int)>()
+  for _ in 0..120 {
+    if not is_same_house { house = house_of(["sula"]) }
+    _ = house.join("bo")
+    _ = house.answer("bo", :start)
+    laundry = game_in(house).laundry
+    starts.add((laundry.room(:skin), laundry.layers(:skin)))
+    _ = house.leave("bo")
+  }
+
+  expect starts.size == 6
 }
