@@ -1,5 +1,7 @@
+import random
 import ./game { Move }
-import ./samples { pass_until_bell, play_all, sample_game }
+import ./samples { pass_until_bell, play_all, random_move, sample_game, whose_turn }
+import ./tricks
 
 test "a replay follows the skin through a game" {
   var game = sample_game(["bo", "cy"])
@@ -63,4 +65,55 @@ test "a replay has each place that the skin was seen in, in order" (moves: List<
   }
 
   expect told.is_empty()
+}
+
+// Notes the skin's place as a replay would, if it has changed.
+fn note_place(edit lines: List<Text>, was: Spot?, now: Spot) {
+  if was == now { return }
+  var line = "  ~ {now.room.title}: "
+  for wrapper in now.wrappers { line.add("{wrapper.title} > ") }
+  lines.push(line + "SEALSKIN")
+}
+
+// The story is written down by watching the laundry, and never from the game's own history.
+test "a replay tells exactly what happened in a whole game" (seed: Int) {
+  var rng = random.new(seed), game = sample_game(["bo", "cy", "di"])
+  var story: List<Text> = [narrator.describe(:dealt)]
+  note_place(edit story, none, game.laundry.spot(:skin))
+  while not game.is_over() {
+    before = copy game
+    was = before.laundry.spot(:skin)
+    move = random_move(edit rng, game)
+    game.play(whose_turn(before), move) catch _ { continue }
+    match move {
+      :trick(trick) => {
+        if trick is not :pass {
+          story.push(narrator.describe(:tricked(whose_turn(before), trick)))
+        }
+
+        hidden = copy tricks.played(before.laundry, trick).spot(:skin)
+        note_place(edit story, was, hidden)
+        if game.bells > before.bells { story.push(narrator.describe(:bell_rang(game.bells))) }
+        note_place(edit story, hidden, game.laundry.spot(:skin))
+      }
+      :sniff(room) => {
+        is_too_deep = was.wrappers.size > [1, 3, 2][Int(room)]
+        story.push(narrator.describe(:sniffed(room, was.room == room and not is_too_deep)))
+        if was.room == room and is_too_deep {
+          story.push("  ~ So close! It was there, under {was.wrappers.size} layers.")
+        }
+      }
+      :unwrap(wrapper) => {
+        found =
+          game.laundry.outer_bundles().filter(bundle => not before.laundry.is_bare(bundle.outside))
+        story.push(narrator.describe(:unwrapped(wrapper, found)))
+        note_place(edit story, was, game.laundry.spot(:skin))
+      }
+      :wait => {}
+    }
+  }
+
+  told = journey(game)
+  lines = told.lines()
+  expect lines[1..lines.size - 1].join("\n") == story.join("\n")
 }

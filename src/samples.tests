@@ -1,8 +1,10 @@
 // A game whose layout is known, for the tests of several modules.
+import random { Rng }
 import ./game { Game, Move }
 import ./laundry { Laundry, Spot }
 import ./name { Name }
 import ./piece { Piece, Room }
+import ./tricks { Trick }
 
 // Each list is a bundle, from the outside in.
 const layout: List<(Room, List<Piece>)> = [
@@ -38,4 +40,32 @@ pub fn play_all(edit game: Game, moves: [Move]) {
 
 pub fn pass_until_bell(edit game: Game) {
   while game.phase is :hiding(_) { play_all(edit game, [:trick(:pass)]) }
+}
+
+// A move for whoever is due, which often has to do with the skin. It may be refused.
+pub fn random_move(edit rng: Rng, game: Game) -> Move {
+  skin = game.laundry.spot(:skin)
+  nearby = Piece.all.filter(piece => game.laundry.room(piece) == skin.room)
+  piece = nearby[rng.below(nearby.size)]
+  other = Piece.all[rng.below(Piece.all.size)]
+  layer = rng.choice(skin.wrappers) else :skin
+  moves: List<Move> = if game.phase is :searching {
+    [:sniff(skin.room), :sniff(game.laundry.room(other)), :unwrap(layer), :unwrap(other), :wait]
+  } else {
+    tricks: List<Trick> = [
+      :pack(layer, piece),
+      :pack(:skin, piece),
+      :pack(other, piece),
+      :swap(:skin, piece),
+      :swap(layer, piece),
+      :unpack(layer),
+      :unpack(other),
+      :carry(layer),
+      :carry(other),
+      :pass,
+    ]
+    tricks.map(trick => Move.trick(trick))
+  }
+
+  moves[rng.below(moves.size)]
 }

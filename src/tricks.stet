@@ -25,6 +25,9 @@ pub fn can_be_lifted(laundry: Laundry) -> Bool {
 pub fn played(laundry: Laundry, trick: Trick) -> Laundry {
   claim if succeeds { can_be_lifted(result) and not result.is_bare(:skin) }
 
+  // So the replay loses nothing by leaving passes out.
+  claim if succeeds and trick is :pass { result == laundry }
+
   var next = copy laundry
   match trick {
     :pack(piece, wrapper) => pack(edit next, piece, wrapper)

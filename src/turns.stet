@@ -1,6 +1,6 @@
 // Proves how a game moves along. Nothing calls this code. The numbers are written out, so that a
 // slip in one of the game's constants doesn't change the rule too.
-import ./game { Game, Move }
+import ./game { Entry, Game, Move }
 import ./laundry { Laundry }
 import ./name { Name }
 import ./piece { Piece, Room }
@@ -22,6 +22,7 @@ pub proof fn game_begins_with_four_tricks(selkie: Name, spirits: [Name], laundry
       and game.phase == :hiding(4)
       and game.bells == 0
       and game.breaths == 0
+      and game.history == [Entry { event: :dealt, skin: laundry.spot(:skin) }]
   }
 }
 
@@ -86,6 +87,28 @@ spec fn cost(move: Move) -> Int {
     :sniff(_) => 1
     :unwrap(_) => 2
     :wait | :trick(_) => 0
+  }
+}
+
+// The replay is told from the history, which has each move and bell, and where it left the skin.
+pub proof fn history_follows_the_skin(game: Game, player: Name, move: Move) {
+  claim if after(game, player, move) returns next {
+    added = next.history[game.history.size..]
+    now = next.laundry.spot(:skin)
+    if move is :trick(trick) {
+      tricked = Entry {
+        event: :tricked(player, trick),
+        skin: tricks.played(game.laundry, trick).spot(:skin),
+      }
+
+      if next.bells == game.bells {
+        added == [tricked]
+      } else {
+        added == [tricked, Entry { event: :bell_rang(next.bells), skin: now }]
+      }
+    } else {
+      added.size == 1 and added[0].skin == now and (added[0].event is :waited) == (move is :wait)
+    }
   }
 }
 
