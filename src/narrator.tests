@@ -1,4 +1,5 @@
-import ./samples { pass_until_bell, play_all, sample_game }
+import random
+import ./samples { pass_until_bell, play_all, random_move, sample_game, whose_turn }
 
 test "the selkie sees outer bundles and their weights" {
   expect look(sample_game(["bo"]), "sula") == """
@@ -86,4 +87,72 @@ test "tricks that leave the outsides as they were sound just like passing" {
 test "before the bell, any trick sounds like a pass" (trick: Trick) {
   heard = heard_during([trick]) catch _ { return }  // She isn't told of a trick that's refused.
   expect heard == heard_during([:pass])
+}
+
+test describe {
+  :sniffed(:wash, true)          => "The selkie sniffs the wash house: salt and kelp. THE SEA!"
+  :sniffed(:dry, true)           => "The selkie sniffs the drying green: salt and kelp. THE SEA!"
+  :sniffed(:iron, true)          => "The selkie sniffs the ironing room: salt and kelp. THE SEA!"
+  :sniffed(:wash, false)         => "The selkie sniffs the wash house: only soap and lye."
+  :sniffed(:dry, false)          => "The selkie sniffs the drying green: only grass and gorse."
+  :sniffed(:iron, false)         => "The selkie sniffs the ironing room: only starch and steam."
+  :tricked("bo", :unpack(:kilt)) => "bo takes out the kilt."
+}
+
+test "a spirit sees to any depth, and how well the next room smells" {
+  var laundry = Laundry()
+  for (piece, wrapper) in [
+    (Piece.skin, Piece.linen),
+    (:linen, :cotton),
+    (:cotton, :tartan),
+    (:tartan, :flour),
+  ] {
+    laundry.put(piece, laundry.spot_inside(wrapper))
+  }
+
+  lines = spirit_view(laundry).lines().map(line => "{line}")
+  expect lines.has(
+    "    flour sack     14 lb [tartan sheet 11 [cotton sheet 9 [linen sheet 7 [SEALSKIN 5]]]]"
+  )
+  expect lines[0] == "  WASH HOUSE (next the drying green, where a sniff gets through 3 layers)"
+  expect lines.last_items(4).join("\n") == """
+      DRYING GREEN (next the ironing room, where a sniff gets through 2 layers)
+        nothing
+      IRONING ROOM (next the wash house, where a sniff gets through 1 layer)
+        nothing
+    """
+}
+
+// Reads each piece that a view shows, with the room that it's listed under and its weight.
+fn read_view(text: Str) -> List<(Piece, Room, Int)> {
+  var shown = List<(Piece, Room, Int)>(), room = Room.wash, piece = Piece.skin
+  for line in text.lines() {
+    if Room.all.first_where(each => line.contains(each.title.upper_ascii())) is some(heading) {
+      room = heading
+      continue
+    }
+
+    for word in line.replace("SEALSKIN", "skin")
+        .words()
+        .map(each => each.trim_chars(ascii_set("[],"))) {
+      if Piece.from_name(word) is some(named) { piece = named }
+      if word.to_int() is some(weight) { shown.push((piece, room, weight)) }
+    }
+  }
+
+  shown.sorted_by(entry => Int(entry.0))
+}
+
+test "all through a game, each side's view has what it should, at its true weight" (seed: Int) {
+  var rng = random.new(seed), game = sample_game(["bo"])
+  while not game.is_over() {
+    laundry = copy game.laundry
+    everything = Piece.all.map(piece => (piece, laundry.room(piece), laundry.weight(piece)))
+    expect read_view(view(game, "bo")) == everything
+    if game.phase is :searching {
+      expect read_view(view(game, "sula")) == everything.filter(entry => laundry.is_bare(entry.0))
+    }
+
+    game.play(whose_turn(game), random_move(edit rng, game)) catch _ {}  // Many are refused.
+  }
 }
