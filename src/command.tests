@@ -16,13 +16,17 @@ test "every piece and room can be typed as it's shown" {
   for room in Room.all { expect move_in("sniff the {room.title}") == :sniff(room) }
 }
 
+expect move_in(each("sniff wash", "sniff washing")) == :sniff(:wash)
+expect move_in(each("sniff dry", "sniff drying", "sniff green")) == :sniff(:dry)
+expect move_in(each("sniff iron", "sniff ironing")) == :sniff(:iron)
+
 expect parse("unwrap basket") fails :unknown_piece("basket")
 expect parse("unwrap linen basket") fails :unknown_piece("basket")
 expect parse(each("pack kilt", "pack kilt and coat in linen")) fails :usage("pack kilt in linen")
 expect parse(each("sniff", "sniff attic")) fails :unknown_room
 expect parse(each("wait a moment", "pass the salt")) fails :unknown_command
 expect parse("join croft!") fails :bad_name
-expect parse(each("look\rlook", "unwrap \u{1b}[2J")) fails :unreadable
+expect parse(each("look\rlook", "say a\tb", "unwrap \u{1b}[2J")) fails :unreadable
 expect parse([0xff]) fails :unreadable
 
 test "no line makes the parser panic" (line: List<u8>) {

@@ -1,7 +1,7 @@
 // These tests run the real main on a simulated network and clock.
 import random { Rng }
 import tasks
-import server/scenarios { checkpoint, close, send_sigterm, wait, write_bytes }
+import server/scenarios { checkpoint, close, send_sigterm, wait, write_bytes, write_bytes_until }
 import ./command
 import ./house { House, Message }
 import ./name { Name }
@@ -48,6 +48,18 @@ test "a bad name closes the connection" with scenarios {
     reply = write_bytes("a", "EHLO there\nann\n", 1s)
     expect reply.bytes()
       == "{greeting}! A name is one word of up to 20 letters (a to z) and digits.\n"
+    expect reply.is_closed()
+  })
+}
+
+test "a client has a minute to give a name" with scenarios {
+  with_server(() => {
+    expect receive("a") == greeting
+    wait(55s)
+    expect receive("a") == ""
+    wait(5s)
+    reply = write_bytes("a", "", 1s)
+    expect reply.bytes() == "You were silent for too long.\n"
     expect reply.is_closed()
   })
 }
@@ -213,6 +225,24 @@ test "a flood of lines is slowed down, and none is lost" with scenarios {
     expect receive("bo") == ""
     wait(5s)
     expect receive("bo") == "ann says: done\n"
+  })
+}
+
+test "the first 50 lines are read at once, and then 10 a second" with scenarios {
+  with_server(() => {
+    arrive("ann")
+    since = checkpoint()
+    count = each(1, 50, 51, 80)
+    _ = write_bytes_until(
+      "ann",
+      "who\n".repeat(count),
+      10s,
+      reply => reply.bytes().utf8_lossy().count("\n") == count,
+    )
+
+    // This counts whole tenths of a second, as the simulated network adds part of one. The client
+    // waits one more after the last reply.
+    expect (checkpoint().at - since.at) / 100 == max(count - 50, 0) + 1
   })
 }
 
