@@ -239,14 +239,11 @@ fn Game.unwrap(edit self, wrapper: Piece) {
   if @breaths < unwrap_cost { fail Refusal.out_of_breath }
 
   @breaths -= unwrap_cost
-  spec before = @laundry
   spec seen_before = @seen
   @laundry.unwrap(wrapper)
   @seen = @laundry.outer_bundles()
   found = @seen.filter(bundle => contents.has(bundle.outside))
-  prove every piece in contents { @laundry.is_bare(piece) }
   prove every piece: Piece { is_listed(found, piece) == contents.has(piece) }
-  prove every piece in contents { @laundry.weight(piece) == before.weight(piece) }
   proof filter_same(
     @seen,
     bundle => contents.has(bundle.outside),

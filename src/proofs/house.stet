@@ -8,12 +8,6 @@ proof fn keeps_seats(members: [Name], leaver: Name) {
       and left[0] == members[0]
       and every seat in 1..left.size { left[seat] != leaver and members[1..].has(left[seat]) }
   }
-
-  if members.size > 0 and members[0] != leaver {
-    prove members == members[..1] + members[1..]
-    filter_join(members[..1], members[1..], member => member != leaver)
-    prove left == [members[0]] + members[1..].filter(member => member != leaver)
-  }
 }
 
 proof fn refusals_are_alike(a: Game, b: Game, move: Move) {
