@@ -118,7 +118,7 @@ spec fn tells_contents(event: Event, laundry: Laundry, wrapper: Piece) -> Bool {
     and every bundle in found { bundle.weight == laundry.weight(bundle.outside) }
 }
 
-pub spec fn newly_seen(before: [Bundle], now: [Bundle]) -> [Bundle] {
+spec fn newly_seen(before: [Bundle], now: [Bundle]) -> [Bundle] {
   now.filter(bundle => not is_listed(before, bundle.outside))
 }
 
@@ -162,6 +162,7 @@ pub fn Game.play(edit self, player: Name, move: Move) {
     if unwrap_refusal(old @seen, old @breaths, wrapper) is some(why) { fails why } else { succeeds }
   }
 
+  // She's told all that it held, which is just what has come into sight.
   claim if succeeds and move is :unwrap(wrapper) {
     tells_contents(@history[@history.size - 1].event, old @laundry, wrapper)
   }

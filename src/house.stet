@@ -106,6 +106,7 @@ fn House.start(edit self) -> List<Message> {
 }
 
 fn House.play(edit self, player: Name, move: Move) -> List<Message> {
+  // The move is the player's own, and the house is told its news and nothing more.
   claim @name == old @name and @members == old @members
   claim if old @game is some(game) {
     if turns.after(game, player, move) returns next {

@@ -97,7 +97,7 @@ pub fn searching_keeps_secret(
   told_a = a.answer(player, :play(move)) catch _ { return excused() }
   told_b = b.answer(player, :play(move)) catch _ { return excused() }
   if move is :unwrap(_) and outsides(a) != outsides(b) { return excused() }
-  if game_in(a).is_over() { return excused() }
+  if game_in(a).phase is :over(_) { return excused() }
 
   prove a.game == turns.after(before_a, player, move)
   prove b.game == turns.after(before_b, player, move)
@@ -153,7 +153,7 @@ pub fn leaving_keeps_secret(edit a: House, edit b: House, player: Name) -> Proof
 
   told_a = a.leave(player)
   told_b = b.leave(player)
-  if game_in(a).is_over() { return excused() }
+  if game_in(a).phase is :over(_) { return excused() }
   prove look_alike(a, b)
   proof news_is_alike(game_in(a), game_in(b), game_in(a).history.size)
   proof_only(keeps_secret(a, b, told_a, told_b))
