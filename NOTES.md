@@ -4,6 +4,7 @@
 - SPEC.md gives no numbers. The weights, the stone that a bundle may weigh, the four bells, the selkie's breaths and how deep she can smell were chosen by playing simple bots against each other. Do they suit people?
 - Should a turn have a time limit? It has none, so a player who walks away holds up that one game until the others leave it.
 - Should a player whose connection drops get the seat back? Today that's the same as leaving, since there are no accounts to know a player by.
+- Should anything stop the selkie from also sitting as a spirit, under another name, before a game starts? She'd see everything, despite rule 5. Nothing does, since there are no accounts and friends may share an address, but the whole house is told who has joined.
 - Should wet laundry weigh more? It doesn't, so that the selkie can follow a weight from room to room.
 
 ## Rules that must always hold

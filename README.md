@@ -34,20 +34,37 @@ Spirits see everything and can reach to any depth. They can't leave the skin bar
 There are also `look`, `who`, `say`, `whisper` (among spirits), `selkie` (to take her part), `replay`, `leave` and `quit`.
 
 ## What's proved
-- A bundle weighs exactly as much as its wrapper and everything inside, and never over 14 lb.
+The proofs are about calls that return. They don't rule out a panic.
+
+**The laundry** (src/laundry.stet, src/tricks.stet, src/game.stet)
+- A bundle weighs exactly as much as its wrapper and everything inside, and in a game never over 14 lb.
 - Nothing is inside itself, however indirectly. Each piece is in exactly one place, in the same room as its wrappers.
 - The selkie may sniff whenever she has the turn and a breath. It finds the sea exactly when the skin is in that room under few enough layers.
-- The skin is never under more than four layers, which is what eight breaths pay for.
-- She searches by a list of exactly the outer bundles, with their true weights, and no trick changes that list before the bell. Every trick is announced to her in the same words, and the replay is never made before the game is over.
-- Nobody moves out of turn or for the other side, and a refused move changes nothing.
-- Each bell moves every piece to the next room. The selkie has won exactly when her skin is bare, and the tide never turns before the last bell.
-- A move only adds to the game's history, which always ends where the skin is.
+- She searches by a list of exactly the outer bundles, with their true weights, in a fixed order. No trick changes that list before the bell.
+- In her turn, two breaths unwrap any outer wrapper that isn't empty. She finds all that it held directly, at its true weight, and nothing else.
+
+**Turns** (src/turns.stet, src/game.stet)
+- Nobody moves out of turn or for the other side, and a refused move changes nothing. Whoever is due can always pass or wait.
+- The spirits go round in order. Every fourth trick rings a bell, which moves every piece to the next room and gives her three breaths, up to eight.
+- A sniff costs one breath and an unwrapping two. Her search lasts until she wins, waits or has none left.
+- She has won exactly when her skin is bare. Otherwise the tide turns when her fourth search ends, and no sooner. No game has more than 52 moves.
+- The skin is never under more than four layers, and a selkie with eight breaths who knows where it is can dig it out in one turn.
+- A spirit who leaves is taken out of the line, and nothing else in the game changes. If a whole side has left, nobody wins.
+- The history has each move and bell, with where it left the skin, and is only ever added to.
+
+**The secret** (src/secrecy.stet, src/house.stet)
+- Until the game is over, what a house has to say to its selkie depends on nothing that's hidden, except for the outer bundles at the deal and in her searches, and whether each sniff finds the sea. That covers the deal, tricks, her moves and their refusals, every other request, and a player's leaving.
+- No whisper is addressed to her during a game, nobody joins then, and the replay is never made before it's over.
+- Each game is dealt from a fresh random seed, out of at least 2^62.
+
+These stop at the messages that a house returns. They say nothing of timing, or of what a spirit chooses to `say`.
 
 ## What's only tested
+- That each line is taken as its sender's, that each message reaches just the player it's for, and that a refusal goes to nobody else. Random games over a simulated network are compared byte for byte with a house that's played beside the server.
+- That the skin is as likely to start in one bundle as in another, and that the layout gives no hint of which.
 - That each trick does what it says, and is refused only when it should be. Random sequences are compared with a separate model.
-- The order of turns, when the bells ring, and that a game ends.
-- Reading commands, and putting views, sniffs and the replay into words.
-- That each message goes to the right players, and that the rest of what the selkie is sent gives nothing away.
-- Names, houses, dropped connections and players who act at once. test/run.stet plays 80 full houses against the built server.
+- Reading commands, and putting views, sniffs, unwrappings and the replay into true words. Views and replays are compared with the laundry all through random games.
+- Names, houses between games, limits on lines, dropped connections and players who act at once. test/run.stet plays 80 full houses against the built server.
 
-That a deal hides the skin and keeps to the weight limit is tested, and checked at the start of every game.
+## What's checked at run time
+At the start of every game, that the deal hides the skin and keeps to the weight limit, and that the selkie isn't also one of the one to four spirits. The deal is tested too.
