@@ -246,6 +246,17 @@ test "the first 50 lines are read at once, and then 10 a second" with scenarios 
   })
 }
 
+test "a spirit who hangs up after many blank lines doesn't hold up the game" with scenarios {
+  with_server(() => {
+    gather("croft", ["sula", "bo", "cy"])
+    _ = send("sula", "start")
+    _ = send("bo", "\n".repeat(2000))
+    close("bo")
+    wait(1s)
+    expect receive("cy").contains("> Your turn")
+  })
+}
+
 test "help fits a terminal, and needs no house" with scenarios {
   with_server(() => {
     arrive("ann")
