@@ -257,6 +257,39 @@ test "a spirit who hangs up after many blank lines doesn't hold up the game" wit
   })
 }
 
+type Stage = named | seated | playing
+
+// Takes the client bo this far, beside sula in her house.
+fn bring_bo_to(stage: Stage) {
+  gather("croft", ["sula"])
+  match stage {
+    :named => arrive("bo")
+    :seated | :playing => gather("croft", ["bo"])
+  }
+
+  if stage is :playing { _ = send("sula", "start") }
+  for player in ["sula", "bo"] { _ = receive(player) }
+}
+
+// Each kind of command but quit, and lines that aren't commands.
+const kinds_of_line: List<Text> = [
+  "", "  \r", "\t", "qiut", "help", "join croft", "leave", "who", "selkie", "start", "look",
+  "replay", "pass", "wait", "say hi", "whisper psst",
+]
+
+test "whatever a player has sent, hanging up frees the name and seat in a second" with scenarios {
+  stage = each(Stage.named, :seated, :playing)
+  line = each(kinds_of_line)
+  with_server(() => {
+    bring_bo_to(stage)
+    _ = write_bytes("bo", "{line}\n".repeat(500), 200ms)
+    close("bo")
+    wait(1s)
+    arrive("bo")
+    expect send("sula", "who").ends_with("Spirits: none yet.\n")
+  })
+}
+
 test "help fits a terminal, and needs no house" with scenarios {
   with_server(() => {
     arrive("ann")
