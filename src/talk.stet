@@ -66,6 +66,10 @@ fn converse(edit connection: listener.Connection, player: Name) {
     ) else continue
 
     while allowance.try_take(pace, Clock.monotonic()) is :wait(delay) {
+      // Only a write shows that a client has hung up with lines unread, so every line that has to
+      // wait needs a reply.
+      if line.trim().is_empty() { connection.send("\n") }
+      connection.mark_idle()
       connection.flush()
       if tasks.sleep(delay) is not :woke { return }
     }
