@@ -290,6 +290,24 @@ test "whatever a player has sent, hanging up frees the name and seat in a second
   })
 }
 
+// Sula sends the input and reads all along, while four others each say all that they can at once.
+// Returns how many of their 200 lines she hears.
+fn heard_in_uproar(input: Str) -> Int {
+  gather("croft", ["sula", "s0", "s1", "s2", "s3"])
+  (heard, _) = tasks.all(
+    () => write_bytes_until("sula", input, 3s, _ => false),
+    () => tasks.map_index(4, i => {
+      _ = tasks.sleep(520ms)
+      write_bytes("s{i}", "say {"x".repeat(508)}\n".repeat(50), 1s)
+    }),
+  )
+  heard.bytes().utf8_lossy().count("says: x")
+}
+
+test "a player whose own lines are waiting isn't cut off by the others' talk" with scenarios {
+  with_server(() => { expect heard_in_uproar("who\n".repeat(80)) == 200 })
+}
+
 test "help fits a terminal, and needs no house" with scenarios {
   with_server(() => {
     arrive("ann")
