@@ -308,6 +308,12 @@ test "a player whose own lines are waiting isn't cut off by the others' talk" wi
   with_server(() => { expect heard_in_uproar("who\n".repeat(80)) == 200 })
 }
 
+test "a player who keeps reading hears all that's said, whatever she is sending" with scenarios {
+  line = each(kinds_of_line.filter(kind => kind != "leave"))
+  input = each(line, "{line}\n", "{line}\n".repeat(80))
+  with_server(() => { expect heard_in_uproar(input) == 200 })
+}
+
 test "help fits a terminal, and needs no house" with scenarios {
   with_server(() => {
     arrive("ann")
