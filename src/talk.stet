@@ -53,29 +53,34 @@ fn ask_name(edit connection: listener.Connection) -> Guest? {
 
 fn converse(edit connection: listener.Connection, player: Name) {
   var allowance = Bucket.full(pace, Clock.monotonic())
-  loop {
-    outbox = shared_state.change(Shared, (state, _) => state.take_outbox(player))
-    connection.send(outbox.text)
-    if outbox.is_last { return }
+  output_added = village.output_for(player)
+  while send_outbox(edit connection, player) {
+    line =
+      connection.read_line_or(max_line_size, output_added, () => has_output(player)) else continue
 
-    connection.mark_idle()
-    line = connection.read_line_or(
-      max_line_size,
-      village.output_for(player),
-      () => shared_state.read(Shared, state => state.has_output(player)),
-    ) else continue
-
+    // The outbox is still sent while a line waits, or the others' talk could fill it.
     while allowance.try_take(pace, Clock.monotonic()) is :wait(delay) {
       // Only a write shows that a client has hung up with lines unread, so every line that has to
       // wait needs a reply.
       if line.trim().is_empty() { connection.send("\n") }
-      connection.mark_idle()
+      if not send_outbox(edit connection, player) { return }
       connection.flush()
-      if tasks.sleep(delay) is not :woke { return }
+      _ = output_added.wait_until(delay, () => has_output(player))
+      if not tasks.may_wait() { return }
     }
 
     obey(player, line)
   }
+}
+
+fn has_output(player: Name) -> Bool { shared_state.read(Shared, state => state.has_output(player)) }
+
+// Returns false if the connection is to end.
+fn send_outbox(edit connection: listener.Connection, player: Name) -> Bool {
+  outbox = shared_state.change(Shared, (state, _) => state.take_outbox(player))
+  connection.send(outbox.text)
+  connection.mark_idle()
+  not outbox.is_last
 }
 
 fn obey(player: Name, line: [u8]) {
