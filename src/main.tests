@@ -314,6 +314,14 @@ test "a player who keeps reading hears all that's said, whatever she is sending"
   with_server(() => { expect heard_in_uproar(input) == 200 })
 }
 
+test "tries at a name that's taken are slowed down too" with scenarios {
+  with_server(() => {
+    arrive("ann")
+    reply = write_bytes_until("other", "ann\n".repeat(200), 1050ms, _ => false)
+    expect reply.bytes().utf8_lossy().count("taken") == 60
+  })
+}
+
 test "help fits a terminal, and needs no house" with scenarios {
   with_server(() => {
     arrive("ann")
