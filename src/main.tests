@@ -257,12 +257,13 @@ test "a spirit who hangs up after many blank lines doesn't hold up the game" wit
   })
 }
 
-type Stage = named | seated | playing
+type Stage = unnamed | named | seated | playing
 
 // Takes the client bo this far, beside sula in her house.
 fn bring_bo_to(stage: Stage) {
   gather("croft", ["sula"])
   match stage {
+    :unnamed => {}
     :named => arrive("bo")
     :seated | :playing => gather("croft", ["bo"])
   }
@@ -319,6 +320,19 @@ test "tries at a name that's taken are slowed down too" with scenarios {
     arrive("ann")
     reply = write_bytes_until("other", "ann\n".repeat(200), 1050ms, _ => false)
     expect reply.bytes().utf8_lossy().count("taken") == 60
+  })
+}
+
+test "lines are read at the same pace, whatever they are and whenever they come" with scenarios {
+  stage = each(Stage.all)
+  line = if stage is :unnamed { "sula" } else { each(kinds_of_line) }
+  with_server(() => {
+    bring_bo_to(stage)
+    since = checkpoint()
+
+    // The last line is too long, so the connection ends once the 80 before it have been read.
+    _ = write_bytes_until("bo", "{line}\n".repeat(80) + "x".repeat(600), 10s, _ => false)
+    expect (checkpoint().at - since.at) / 100 == 30
   })
 }
 
