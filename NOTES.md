@@ -27,4 +27,4 @@
 - A wrapper that she takes off stays in its room, and the spirits can use it again.
 - Her search ends by itself when she has no breath left.
 - The replay leaves out passes and waits, and can be asked for until the next game starts.
-- A line of over 512 bytes ends the connection, as does falling 64 KiB behind in reading. After a burst of 50 lines, a player's lines are read at 10 a second, and a blank one that has to wait gets a blank line back. A line with a control character, even a tab, is refused.
+- A line of over 512 bytes ends the connection, as does falling 64 KiB behind in reading. After a burst of 50 lines, counting tries at a name, a client's lines are read at 10 a second, and a blank one that has to wait gets a blank line back. A line with a control character, even a tab, is refused.

@@ -318,8 +318,11 @@ test "a player who keeps reading hears all that's said, whatever she is sending"
 test "tries at a name that's taken are slowed down too" with scenarios {
   with_server(() => {
     arrive("ann")
-    reply = write_bytes_until("other", "ann\n".repeat(200), 1050ms, _ => false)
-    expect reply.bytes().utf8_lossy().count("taken") == 60
+    since = checkpoint()
+    reply = write_bytes_until("other", "ann\n".repeat(68) + "bo\nquit\n", 10s, _ => false)
+    expect reply.bytes().utf8_lossy().count("taken") == 68
+    expect reply.bytes().ends_with("Fair winds.\n")
+    expect (checkpoint().at - since.at) / 100 == 20
   })
 }
 

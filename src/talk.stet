@@ -10,7 +10,8 @@ import ./village { Shared }
 
 const max_line_size = 512
 
-// Lines that come faster than this wait, so that one player can't flood the others' outboxes.
+// Lines that come faster than this wait, so that one client can't keep the server busy, or flood
+// the others' outboxes.
 const pace = BucketLimit { n: 10, per: 1s, burst: 50 }
 
 pub const options: listener.Options = listener.Options {
@@ -29,30 +30,36 @@ fn depart(player: Name) {
 }
 
 pub fn handle_connection(edit connection: listener.Connection) {
+  var allowance = Bucket.full(pace, Clock.monotonic())
   connection.send("~~~ The Selkie's Washing Day ~~~\n")
 
   // A client that can't give a name is dropped, since it may be speaking some other protocol.
-  guest = ask_name(edit connection) else return connection.send("! {name.rule}\n")
+  guest = ask_name(edit connection, edit allowance) else return connection.send("! {name.rule}\n")
   connection.send("Welcome, {guest.player}. Type help for the rules.\n")
   connection.send("To play, join the same house as your friends, by any name: join croft\n")
 
   // A player may wait a long time for a turn. TCP keepalive drops a dead one.
   connection.idle_timeout = forever
-  converse(edit connection, guest.player)
+  converse(edit connection, edit allowance, guest.player)
 }
 
-fn ask_name(edit connection: listener.Connection) -> Guest? {
+fn ask_name(edit connection: listener.Connection, edit allowance: Bucket) -> Guest? {
   loop {
     connection.send("What is your name?\n")
     connection.mark_idle()
-    player = try Name.of(connection.read_line(max_line_size).utf8_lossy().trim().lower_ascii())
+    line = connection.read_line(max_line_size)
+    while allowance.try_take(pace, Clock.monotonic()) is :wait(delay) {
+      connection.flush()
+      if tasks.sleep(delay) is not :woke { fail listener.EndReason.draining }
+    }
+
+    player = try Name.of(line.utf8_lossy().trim().lower_ascii())
     if shared_state.change(Shared, (state, _) => state.arrive(player)) { return Guest { player } }
     connection.send("! That name is taken.\n")
   }
 }
 
-fn converse(edit connection: listener.Connection, player: Name) {
-  var allowance = Bucket.full(pace, Clock.monotonic())
+fn converse(edit connection: listener.Connection, edit allowance: Bucket, player: Name) {
   output_added = village.output_for(player)
   while send_outbox(edit connection, player) {
     line =
