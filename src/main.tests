@@ -339,6 +339,20 @@ test "lines are read at the same pace, whatever they are and whenever they come"
   })
 }
 
+test "a shutdown says goodbye to a client whose lines are waiting" with scenarios {
+  stage = each(Stage.all)
+  line = if stage is :unnamed { "sula" } else { each("", "who") }
+  with_server(() => {
+    bring_bo_to(stage)
+    _ = write_bytes("bo", "{line}\n".repeat(500), 200ms)
+    since = checkpoint()
+    send_sigterm()
+    expect since.exit_codes() == [0]
+    expect checkpoint().at - since.at <= 4000
+    expect receive("bo").ends_with("The server is shutting down.\n")
+  })
+}
+
 test "help fits a terminal, and needs no house" with scenarios {
   with_server(() => {
     arrive("ann")
