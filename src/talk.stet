@@ -73,7 +73,7 @@ fn converse(edit connection: listener.Connection, edit allowance: Bucket, player
       if not send_outbox(edit connection, player) { return }
       connection.flush()
       _ = output_added.wait_until(delay, () => has_output(player))
-      if not tasks.may_wait() { return }
+      if not tasks.may_wait() { fail listener.EndReason.draining }
     }
 
     obey(player, line)
