@@ -35,6 +35,8 @@ pub fn House.join(edit self, player: Name) -> List<Message> {
     fails :game_under_way and self == old self
   }
 
+  claim @game == old @game
+
   if @is_playing() { fail Refusal.game_under_way }
   if @members.size > max_spirits { fail Refusal.house_full }
   @members.push(player)
@@ -42,7 +44,17 @@ pub fn House.join(edit self, player: Name) -> List<Message> {
   @to_all("{player} comes in. {@roll_call()}{hint}")
 }
 
+spec fn without(game: Game, player: Name) -> Game {
+  var next = copy game
+  next.withdraw(player)
+  next
+}
+
 pub fn House.leave(edit self, player: Name) -> List<Message> {
+  // Just this player leaves, and the game changes only as Game.withdraw says.
+  claim @members == (old @members).filter(member => member != player)
+  claim if old @game is some(game) { @game == without(game, player) } else { @game is none }
+
   was_playing = @is_playing()
   spec seated = @members
   if edit @game is some(game) { game.withdraw(player) }
@@ -67,6 +79,14 @@ pub fn House.leave(edit self, player: Name) -> List<Message> {
 
 pub fn House.answer(edit self, player: Name, request: Request) -> List<Message> {
   claim if fails { self == old self }
+
+  // Only a move or a new deal changes the game, or does away with its replay.
+  claim if request is not :play(_) and request is not :start { @game == old @game }
+
+  // So what's proved of a Game's moves holds for a player's requests too.
+  claim if request is :play(move) and old @game is some(game) {
+    if turns.after(game, player, move) returns next { succeeds and @game == next } else { fails }
+  }
 
   match request {
     :who => [Message { to: player, text: @roll_call() }]

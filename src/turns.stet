@@ -19,6 +19,7 @@ pub proof fn game_begins_with_four_tricks(selkie: Name, spirits: [Name], laundry
     game.selkie == selkie
       and game.spirits == spirits
       and game.laundry == laundry
+      and game.seen == laundry.outer_bundles()
       and game.phase == :hiding(4)
       and game.bells == 0
       and game.breaths == 0
@@ -87,6 +88,20 @@ spec fn cost(move: Move) -> Int {
     :sniff(_) => 1
     :unwrap(_) => 2
     :wait | :trick(_) => 0
+  }
+}
+
+// One layer comes off what the wrapper held, and nothing else is disturbed.
+pub proof fn unwrapping_moves_nothing_else(game: Game, player: Name, wrapper: Piece, piece: Piece) {
+  spec was = game.laundry.spot(piece)
+  claim if after(game, player, :unwrap(wrapper)) returns next {
+    now = next.laundry.spot(piece)
+    now.room == was.room
+      and if was.wrappers.first() == wrapper {
+        now.wrappers == was.wrappers[1..]
+      } else {
+        now.wrappers == was.wrappers
+      }
   }
 }
 
