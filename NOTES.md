@@ -5,6 +5,10 @@
 - Should a turn have a time limit? It has none, so a player who walks away holds up that one game until the others leave it.
 - Should a player whose connection drops get the seat back? Today that's the same as leaving, since there are no accounts to know a player by.
 - Should anything stop the selkie from also sitting as a spirit, under another name, before a game starts? She'd see everything, despite rule 5. Nothing does, since there are no accounts and friends may share an address, but the whole house is told who has joined.
+- Should a spirit be able to carry a bundle twice between bells? Two carries and the bell bring it full circle, so the skin can be in the wash house, where it's hardest to smell, at all four searches. It does keep moving, as SPEC.md asks. The alternative is one carry for each bundle between bells.
+- Should the selkie hear each trick as it's played? She does, so she may guess that a quick one was a `pass`. The alternative is silence until the bell.
+- Should a house be able to keep a stranger out? Anyone who guesses its name, and the welcome suggests `croft` to all, can join between games, take the selkie's part, start a game and never move. The others can only move to another house. The alternative is a password, or a way to send someone away.
+- Should long speech be broken into lines that each name the speaker? It's sent as one line, so a spirit who pads it to the width of the selkie's terminal can make the rest look like the server's own words, such as a sniff that finds the sea.
 - Should wet laundry weigh more? It doesn't, so that the selkie can follow a weight from room to room.
 
 ## Rules that must always hold
@@ -22,9 +26,10 @@
 - Anyone who knows a house's name may join it, but not during a game. A house lasts until it's empty.
 - The spirits' order carries over from one bell to the next. If one leaves, the others take those turns. If the selkie or the last spirit leaves, nobody wins, and those who remain get the replay.
 - Each room starts with two bundles that could hold the skin, and an empty wrapper. The selkie sees them before the first trick.
-- During the spirits' turns, the selkie's `look` shows what she last saw.
+- During the spirits' turns, the selkie's `look` shows what she last saw. It still does once the game is over, when anyone else's shows everything.
 - A refused move costs nothing, and nobody else hears of it. A trick that changes nothing is refused, as is unwrapping an empty wrapper.
 - A wrapper that she takes off stays in its room, and the spirits can use it again.
 - Her search ends by itself when she has no breath left.
 - The replay leaves out passes and waits, and can be asked for until the next game starts.
+- A player who hangs up is let go at once, even with lines still waiting to be read.
 - A line of over 512 bytes ends the connection, as does falling 64 KiB behind in reading. After a burst of 50 lines, counting tries at a name, a client's lines are read at 10 a second, and a blank one that has to wait gets a blank line back. A line with a control character, even a tab, is refused.

@@ -41,15 +41,16 @@ The proofs are about calls that return. They don't rule out a panic.
 - Nothing is inside itself, however indirectly. Each piece is in exactly one place, in the same room as its wrappers.
 - The selkie may sniff whenever she has the turn and a breath. It finds the sea exactly when the skin is in that room under few enough layers.
 - She searches by a list of exactly the outer bundles, with their true weights, in a fixed order. No trick changes that list before the bell.
-- In her turn, two breaths unwrap any outer wrapper that isn't empty. She finds all that it held directly, at its true weight, and nothing else.
+- In her turn, two breaths unwrap any outer wrapper that isn't empty. She finds all that it held directly, at its true weight, and nothing else. No other layer comes off, and no piece changes room.
 
-**Turns** (src/turns.stet, src/game.stet)
+**Turns** (src/turns.stet, src/game.stet, src/house.stet)
 - Nobody moves out of turn or for the other side, and a refused move changes nothing. Whoever is due can always pass or wait.
 - The spirits go round in order. Every fourth trick rings a bell, which moves every piece to the next room and gives her three breaths, up to eight.
 - A sniff costs one breath and an unwrapping two. Her search lasts until she wins, waits or has none left.
 - She has won exactly when her skin is bare. Otherwise the tide turns when her fourth search ends, and no sooner. No game has more than 52 moves.
 - The skin is never under more than four layers, and a selkie with eight breaths who knows where it is can dig it out in one turn.
 - A spirit who leaves is taken out of the line, and nothing else in the game changes. If a whole side has left, nobody wins.
+- Nothing but a move, a player's leaving or a new deal changes a house's game.
 - The history has each move and bell, with where it left the skin, and is only ever added to.
 
 **The secret** (src/secrecy.stet, src/house.stet)
@@ -64,7 +65,7 @@ These stop at the messages that a house returns. They say nothing of timing, or 
 - That the skin is as likely to start in one bundle as in another, and that the layout gives no hint of which.
 - That each trick does what it says, and is refused only when it should be. Random sequences are compared with a separate model.
 - Reading commands, and putting views, sniffs, unwrappings and the replay into true words. Views and replays are compared with the laundry all through random games.
-- Names, houses between games, limits on lines, dropped connections and players who act at once. test/run.stet plays 80 full houses against the built server.
+- Names, houses between games, limits on lines and their pace, dropped connections, shutdowns and players who act at once. test/run.stet plays 80 full houses against the built server.
 
 ## What's checked at run time
 At the start of every game, that the deal hides the skin and keeps to the weight limit, and that the selkie isn't also one of the one to four spirits. The deal is tested too.
