@@ -1,15 +1,9 @@
 # Notes
 
 ## Open questions
-- SPEC.md gives no numbers. The weights, the stone that a bundle may weigh, the four bells, the selkie's breaths and how deep she can smell were chosen by playing simple bots against each other. Do they suit people?
-- Should a turn have a time limit? It has none, so a player who walks away holds up that one game until the others leave it.
-- Should a player whose connection drops get the seat back? Today that's the same as leaving, since there are no accounts to know a player by.
-- Should anything stop the selkie from also sitting as a spirit, under another name, before a game starts? She'd see everything, despite rule 5. Nothing does, since there are no accounts and friends may share an address, but the whole house is told who has joined.
 - Should a spirit be able to carry a bundle twice between bells? Two carries and the bell bring it full circle, so the skin can be in the wash house, where it's hardest to smell, at all four searches. It does keep moving, as SPEC.md asks. The alternative is one carry for each bundle between bells.
-- Should the selkie hear each trick as it's played? She does, so she may guess that a quick one was a `pass`. The alternative is silence until the bell.
 - Should a house be able to keep a stranger out? Anyone who guesses its name, and the welcome suggests `croft` to all, can join between games, take the selkie's part, start a game and never move. The others can only move to another house. The alternative is a password, or a way to send someone away.
 - Should long speech be broken into lines that each name the speaker? It's sent as one line, so a spirit who pads it to the width of the selkie's terminal can make the rest look like the server's own words, such as a sniff that finds the sea.
-- Should wet laundry weigh more? It doesn't, so that the selkie can follow a weight from room to room.
 
 ## Rules that must always hold
 1. A bundle weighs exactly as much as its wrapper and everything inside.

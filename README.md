@@ -33,6 +33,13 @@ Spirits see everything and can reach to any depth. They can't leave the skin bar
 
 There are also `look`, `who`, `say`, `whisper` (among spirits), `selkie` (to take her part), `replay`, `leave` and `quit`.
 
+## Limits to know of
+- This is a game among friends. Nothing stops one person from taking two seats under two names, and a selkie who also sits as a spirit sees everything.
+- A turn has no time limit, so a player who walks away holds up that game.
+- A dropped connection is the same as leaving, and there's no way back into that game.
+- The selkie hears a rustle at each trick, and may make what she can of its timing.
+- The game's numbers are fixed, and wet laundry weighs the same as dry.
+
 ## What's proved
 The proofs are about calls that return. They don't rule out a panic.
 
