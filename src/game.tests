@@ -69,3 +69,11 @@ test "the game goes on until a whole side has left" {
   game.withdraw(each("b", "sula"))
   expect game.phase == :over(:abandoned)
 }
+
+test "a bundle can't be carried round to where the selkie last saw it" {
+  var game = sample_game(["a"])
+  game.play("a", :trick(:carry(:willow)))
+  expect game.play("a", :trick(:carry(:willow))) fails _
+  pass_until_bell(edit game)
+  expect game.laundry.room(:skin) == :iron
+}
