@@ -1,4 +1,5 @@
-import ./samples { pass_until_bell, play_all, sample_game, whose_turn }
+import random
+import ./samples { pass_until_bell, play_all, random_move, sample_game, whose_turn }
 
 test "the spirits share four tricks a bell, and their order carries over" {
   var game = sample_game(["a", "b", "c"]), turns = List<Text>()
@@ -76,4 +77,16 @@ test "a bundle can't be carried round to where the selkie last saw it" {
   expect game.play("a", :trick(:carry(:willow))) fails _
   pass_until_bell(edit game)
   expect game.laundry.room(:skin) == :iron
+}
+
+test "each search finds every piece in a different room from the one before" (seed: Int) {
+  var rng = random.new(seed), game = sample_game(["a", "b"])
+  var last_searched = copy game.laundry
+  while not game.is_over() {
+    bells = game.bells
+    game.play(whose_turn(game), random_move(edit rng, game)) catch _ { continue }
+    if game.bells == bells { continue }
+    for piece in Piece.all { expect game.laundry.room(piece) != last_searched.room(piece) }
+    last_searched = game.laundry
+  }
 }

@@ -61,6 +61,31 @@ spec fn has_moved_on(before: Laundry, now: Laundry) -> Bool {
   }
 }
 
+// A player makes a move, or with none, leaves.
+pub data Action { player: Name, move: Move? }
+
+// Whatever anyone tries after the deal or a search, the next search finds every piece in a
+// different room.
+pub fn laundry_keeps_moving(start: Game, actions: [Action]) -> Game {
+  proved require start.phase is :hiding(4) | :searching
+  claim if result.bells > start.bells {
+    every piece: Piece { result.laundry.room(piece) != start.laundry.room(piece) }
+  }
+
+  var game = start
+  for action in actions {
+    if action.move is some(move) {
+      game = after(game, action.player, move) catch _ { continue }
+    } else {
+      game.withdraw(action.player)
+    }
+
+    if game.bells > start.bells { return game }
+  }
+
+  game
+}
+
 // She pays for each move, and searches until she wins, waits or has no breath left.
 pub proof fn search_spends_breath(game: Game, player: Name, move: Move) {
   require move is not :trick(_)
