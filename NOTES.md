@@ -1,7 +1,6 @@
 # Notes
 
 ## Open questions
-- Should a spirit be able to carry a bundle twice between bells? Two carries and the bell bring it full circle, so the skin can be in the wash house, where it's hardest to smell, at all four searches. It does keep moving, as SPEC.md asks. The alternative is one carry for each bundle between bells.
 - Should a house be able to keep a stranger out? Anyone who guesses its name, and the welcome suggests `croft` to all, can join between games, take the selkie's part, start a game and never move. The others can only move to another house. The alternative is a password, or a way to send someone away.
 - Should long speech be broken into lines that each name the speaker? It's sent as one line, so a spirit who pads it to the width of the selkie's terminal can make the rest look like the server's own words, such as a sniff that finds the sea.
 
@@ -10,9 +9,10 @@
 2. Nothing is ever packed inside itself, however indirectly.
 3. A sniff finds the sea when the skin is in that room under few enough layers, and at no other time.
 4. No laundry is lost or doubled, and the skin is never buried too deep to be dug out in one turn.
-5. Until the game is over, the selkie learns nothing but the outer bundles, their weights and what she sniffs.
+5. Until the game is over, the selkie learns nothing but the outer bundles, their weights and what she sniffs. She's told nothing of what has been carried, or of a carry that was refused.
 6. Nobody plays out of turn, the laundry keeps moving, and the selkie wins only by baring her skin before the tide turns.
 7. The replay shows where the skin really went.
+8. At each search, every piece is in a different room from the one it was in at the search before, or at the deal for the first.
 
 ## Other rules that a player would notice
 - A name, of a player or a house, is up to 20 letters and digits, in any case. A client that answers the first question with anything else is disconnected, and so is one that's silent for a minute before it has a name. After that, silence is fine.
@@ -22,6 +22,7 @@
 - Each room starts with two bundles that could hold the skin, and an empty wrapper. The selkie sees them before the first trick.
 - During the spirits' turns, the selkie's `look` shows what she last saw. It still does once the game is over, when anyone else's shows everything.
 - A refused move costs nothing, and nobody else hears of it. A trick that changes nothing is refused, as is unwrapping an empty wrapper.
+- A refused carry names the outermost of the bundle's carried pieces.
 - A wrapper that she takes off stays in its room, and the spirits can use it again.
 - Her search ends by itself when she has no breath left.
 - The replay leaves out passes and waits, and can be asked for until the next game starts.

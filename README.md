@@ -31,6 +31,8 @@ Spirits see everything and can reach to any depth. They can't leave the skin bar
 | `carry willow` | Takes an outer bundle on to the next room early |
 | `pass` | Nothing, though the selkie can't tell |
 
+No piece is carried twice between one bell (or the deal) and the next. A carry counts for every piece in the bundle, wrappers included, and is refused if any of them has already been carried, however it has been repacked since. The refusal names such a piece, costs nothing, and goes to that spirit alone. A spirit's view marks those bundles `(can't be carried)`. Carried pieces can still be packed, unpacked and swapped, and the bell still moves them.
+
 There are also `look`, `who`, `say`, `whisper` (among spirits), `selkie` (to take her part), `replay`, `leave` and `quit`.
 
 ## Limits to know of
@@ -53,6 +55,8 @@ The proofs are about calls that return. They don't rule out a panic.
 **Turns** (src/turns.stet, src/game.stet, src/house.stet)
 - Nobody moves out of turn or for the other side, and a refused move changes nothing. Whoever is due can always pass or wait.
 - The spirits go round in order. Every fourth trick rings a bell, which moves every piece to the next room and gives her three breaths, up to eight.
+- At each search, every piece is in a different room from the one it was in at the search before, or at the deal for the first.
+- The spirit who is due can carry an outer bundle exactly when no piece in it has been carried since the last bell or the deal. Otherwise the refusal names such a piece.
 - A sniff costs one breath and an unwrapping two. Her search lasts until she wins, waits or has none left.
 - She has won exactly when her skin is bare. Otherwise the tide turns when her fourth search ends, and no sooner. No game has more than 52 moves.
 - The skin is never under more than four layers, and a selkie with eight breaths who knows where it is can dig it out in one turn.
@@ -61,7 +65,7 @@ The proofs are about calls that return. They don't rule out a panic.
 - The history has each move and bell, with where it left the skin, and is only ever added to.
 
 **The secret** (src/secrecy.stet, src/house.stet)
-- Until the game is over, what a house has to say to its selkie depends on nothing that's hidden, except for the outer bundles at the deal and in her searches, and whether each sniff finds the sea. That covers the deal, tricks, her moves and their refusals, every other request, and a player's leaving.
+- Until the game is over, what a house has to say to its selkie depends on nothing that's hidden, except for the outer bundles at the deal and in her searches, and whether each sniff finds the sea. That covers the deal, tricks, her moves and their refusals, every other request, and a player's leaving. What has been carried counts as hidden.
 - No whisper is addressed to her during a game, nobody joins then, and the replay is never made before it's over.
 - Each game is dealt from a fresh random seed, out of at least 2^62.
 
@@ -71,7 +75,7 @@ These stop at the messages that a house returns. They say nothing of timing, or 
 - That each line is taken as its sender's, that each message reaches just the player it's for, and that a refusal goes to nobody else. Random games over a simulated network are compared byte for byte with a house that's played beside the server.
 - That the skin is as likely to start in one bundle as in another, and that the layout gives no hint of which.
 - That each trick does what it says, and is refused only when it should be. Random sequences are compared with a separate model.
-- Reading commands, and putting views, sniffs, unwrappings and the replay into true words. Views and replays are compared with the laundry all through random games.
+- Reading commands, and putting views, sniffs, unwrappings and the replay into true words. Views, their marks and replays are compared with the game all through random games.
 - Names, houses between games, limits on lines and their pace, dropped connections, shutdowns and players who act at once. test/run.stet plays 80 full houses against the built server.
 
 ## What's checked at run time

@@ -40,6 +40,7 @@ pub type Game {
   pub readonly phase: Phase = :hiding(tricks_per_bell),
   pub readonly bells: Int = 0,  // how many have rung
   pub readonly breaths: Int = 0,
+  pub readonly carried: List<Piece> = [],  // since the last bell, or the deal
 }
   claim 1 <= @spirits.size <= 4 and not @spirits.has(@selkie)
   claim 0 <= @breaths <= max_breaths
@@ -52,6 +53,8 @@ pub type Game {
   claim if @phase is :over(:tide_turned) { @bells == last_bell }
   // What she searches by is never out of date.
   claim if @phase is :searching { @seen == @laundry.outer_bundles() }
+  // Every piece can be carried again after a bell.
+  claim if @phase is :searching | :hiding(4) { @carried.is_empty() }
   // The history ends where the skin is.
   claim @history.size > 0 and @history[@history.size - 1].skin == @laundry.spot(:skin)
 
@@ -71,6 +74,15 @@ pub fn Game.new(selkie: Name, spirits: [Name], laundry: Laundry) -> Game {
 fn entry(event: Event, laundry: Laundry) -> Entry { Entry { event, skin: laundry.spot(:skin) } }
 
 pub fn Game.is_over(self) -> Bool { @phase is :over(_) }
+
+// The outermost piece of the bundle that has been carried. While it has one, it can't be carried.
+pub fn Game.carried_piece_in(self, bundle: Piece) -> Piece? {
+  claim (result is none) == every piece in @carried { not @laundry.is_part_of(piece, bundle) }
+  claim if result is some(piece) { @carried.has(piece) and @laundry.is_part_of(piece, bundle) }
+
+  pieces = @carried.filter(piece => @laundry.is_part_of(piece, bundle))
+  pieces.min_by(piece => @laundry.layers(piece))
+}
 
 // What has happened, from entry `since` on.
 pub fn Game.events(self, since: Size) -> List<Event> { @history[since..].map(entry => entry.event) }
@@ -187,7 +199,14 @@ pub fn Game.play(edit self, player: Name, move: Move) {
 
 fn Game.play_trick(edit self, trick: Trick) {
   :hiding(tricks_left) = @phase else panic("a trick is only played in a spirit's turn")
-  @laundry = tricks.played(@laundry, trick)
+  next = tricks.played(@laundry, trick)
+  if trick is :carry(bundle) {
+    // Two carries and the bell would bring a piece back to where the selkie last searched.
+    if @carried_piece_in(bundle) is some(piece) { fail Refusal.already_carried(piece) }
+    @carried += @laundry.parts(bundle)
+  }
+
+  @laundry = next
   spirit = @spirits.remove(0)
   @spirits.push(spirit)
   @history.push(entry(:tricked(spirit, trick), @laundry))
@@ -201,6 +220,7 @@ fn Game.ring_bell(edit self) {
   claim every piece: Piece { @laundry.room(piece) == (old @laundry).room(piece).next() }
 
   @laundry.move_on()
+  @carried = []
   @bells += 1
   @breaths = min(@breaths + breaths_per_bell, max_breaths)
   @phase = :searching

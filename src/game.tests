@@ -74,7 +74,7 @@ test "the game goes on until a whole side has left" {
 test "a bundle can't be carried round to where the selkie last saw it" {
   var game = sample_game(["a"])
   game.play("a", :trick(:carry(:willow)))
-  expect game.play("a", :trick(:carry(:willow))) fails _
+  expect game.play("a", :trick(:carry(:willow))) fails :already_carried(:willow)
   pass_until_bell(edit game)
   expect game.laundry.room(:skin) == :iron
 }
@@ -89,4 +89,30 @@ test "each search finds every piece in a different room from the one before" (se
     for piece in Piece.all { expect game.laundry.room(piece) != last_searched.room(piece) }
     last_searched = game.laundry
   }
+}
+
+test "a carry counts for the pieces, wherever they are put afterward" {
+  var game = sample_game(["a"])
+  play_all(edit game, [:trick(:carry(:willow)), :trick(:swap(:skin, :quilt))])
+  expect game.play("a", :trick(:carry(:meal))) fails :already_carried(:skin)
+  expect game.play("a", :trick(:carry(:willow))) fails :already_carried(:willow)
+  play_all(edit game, [:trick(:swap(:skin, :quilt)), :trick(:carry(:meal))])
+  expect game.phase == :searching
+  expect game.seen.has(Bundle { outside: :willow, room: :iron, weight: 11 })
+  expect game.seen.has(Bundle { outside: :meal, room: :wash, weight: 8 })
+}
+
+test "a carried wrapper can be taken out or wrapped up, and still can't be carried" {
+  var game = sample_game(["a"])
+  play_all(edit game, [:trick(:carry(:willow)), :trick(:unpack(:linen))])
+  expect game.play("a", :trick(:carry(:linen))) fails :already_carried(:linen)
+  game.play("a", :trick(:pack(:willow, :tartan)))
+  expect game.play("a", :trick(:carry(:tartan))) fails :already_carried(:willow)
+}
+
+test "one spirit's carry counts against the others" {
+  var game = sample_game(["bob", "finn"])
+  game.play("bob", :trick(:carry(:willow)))
+  expect game.play("finn", :trick(:carry(:willow))) fails :already_carried(:willow)
+  expect whose_turn(game) == "finn"
 }

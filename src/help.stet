@@ -26,7 +26,10 @@ pub fn text() -> Text {
       pack A in B    Puts A in a wrapper in the same room: pack kilt in linen
       unpack A       Takes A out, and leaves it in the open
       swap A with B  Exchanges two things in the same room
-      carry A        Takes an outer bundle on to the next room early
+      carry A        Takes an outer bundle on to the next room early. No piece in
+                     it, wrappers included, can be carried again before the bell,
+                     however it's repacked, and look marks such bundles. They can
+                     still be packed, unpacked and swapped, and the bell moves them
       pass           Does nothing, though she can't tell
 
     ANYONE

@@ -48,6 +48,13 @@ pub fn Laundry.is_part_of(self, piece: Piece, bundle: Piece) -> Bool {
   piece == bundle or @is_inside(piece, bundle)
 }
 
+// The bundle's outside, and all that's inside it at any depth.
+pub fn Laundry.parts(self, bundle: Piece) -> List<Piece> {
+  claim every piece: Piece { result.has(piece) == @is_part_of(piece, bundle) }
+
+  Piece.all.filter(piece => @is_part_of(piece, bundle))
+}
+
 // The pieces that are directly inside the wrapper.
 pub fn Laundry.contents(self, wrapper: Piece) -> List<Piece> {
   claim every piece: Piece {
@@ -115,6 +122,11 @@ pub fn Laundry.put(edit self, bundle: Piece, to: Spot) {
     (old self).is_part_of(piece, bundle) or @spot(piece) == (old self).spot(piece)
   }
 
+  claim every piece: Piece {
+    @room(piece)
+      == if (old self).is_part_of(piece, bundle) { to.room } else { (old self).room(piece) }
+  }
+
   spec before = @spots
   depth = @layers(bundle)
   @spots = Piece.all.map(piece => if @is_part_of(piece, bundle) {
@@ -166,6 +178,8 @@ pub fn Laundry.move_on(edit self) {
     @room(piece) == (old self).room(piece).next()
       and @spot(piece).wrappers == (old self).spot(piece).wrappers
   }
+
+  claim every bundle: Piece { @weight(bundle) == (old self).weight(bundle) }
 
   @spots = @spots.map(spot => Spot { ..spot, room: spot.room.next() })
 }

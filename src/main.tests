@@ -171,6 +171,36 @@ test "the spirits win when the tide turns, and the house plays again" with scena
   })
 }
 
+// The part of a view that's under this room's heading.
+fn room_in(view: Str, room: Room) -> Text {
+  rest = view.cut_text(room.title.upper_ascii()).1 else panic("a view has every room")
+  rest.cut_text(room.next().title.upper_ascii()).0
+}
+
+test "a second carry is refused until the bell, and the selkie hears nothing of it" with scenarios {
+  with_server(() => {
+    gather("croft", ["ann", "bob"])
+    wash_house = room_in(send("ann", "start"), :wash)
+    bundle = wash_house.lines()[1].words().list()[..2].join(" ")
+    _ = send("bob", "carry {bundle}")
+    expect send("bob", "carry {bundle}")
+      == "! The {bundle} has already been carried, and must wait for the bell.\n"
+    clock = "3 tricks before bell 1, and the selkie has 0 breaths saved.\n"
+    expect receive("ann") == "Something rustles in the laundry.\nIt's bob's turn. {clock}"
+
+    view = send("bob", "look")
+    marked = view.lines().filter(line => line.contains("(can't be carried)"))
+    expect marked.size == 1 and marked[0].contains(bundle)
+    expect view.contains("{clock}> Your turn")
+    expect not send("ann", "look").contains("carried")
+
+    _ = send("bob", "pass\npass\npass")
+    expect room_in(send("ann", "wait"), :iron).contains(bundle)
+    _ = receive("bob")
+    expect room_in(send("bob", "carry {bundle}"), :wash).contains(bundle)
+  })
+}
+
 test "seats are fixed during a game, which outlasts a dropped spirit" with scenarios {
   with_server(() => {
     gather("croft", ["sula", "bo", "cy"])
@@ -358,6 +388,7 @@ test "help fits a terminal, and needs no house" with scenarios {
     arrive("ann")
     rules = send("ann", "help")
     expect rules.contains("1 layer in wash, 3 in dry or 2 in iron")
+    expect rules.contains("carried again before the bell")
     expect rules.lines().all(line => line.size <= 80)
   })
 }

@@ -79,18 +79,22 @@ fn label(piece: Piece) -> Text {
 fn view(game: Game, player: Name) -> Text {
   claim if player == game.selkie { result == selkie_view(game.seen) }
 
-  if player == game.selkie { selkie_view(game.seen) } else { spirit_view(game.laundry) }
+  if player == game.selkie {
+    selkie_view(game.seen)
+  } else {
+    spirit_view(game.laundry, bundle => game.carried_piece_in(bundle) is none)
+  }
 }
 
 // This is given only the outsides of bundles, so it has no secret to let slip.
 fn selkie_view(bundles: [Bundle]) -> Text { list_rooms(bundles, room => sniff_note(room), _ => "") }
 
 // The laundry moves on before the selkie's turn, so it's the next room that matters to a spirit.
-fn spirit_view(laundry: Laundry) -> Text {
+fn spirit_view(laundry: Laundry, can_carry: fn(Piece) -> Bool) -> Text {
   list_rooms(
     laundry.outer_bundles(),
     room => "next the {room.next().title}, where {sniff_note(room.next())}",
-    piece => insides(laundry, piece),
+    bundle => insides(laundry, bundle) + if can_carry(bundle) { "" } else { " (can't be carried)" },
   )
 }
 

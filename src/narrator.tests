@@ -110,7 +110,7 @@ test "a spirit sees to any depth, and how well the next room smells" {
     laundry.put(piece, laundry.spot_inside(wrapper))
   }
 
-  lines = spirit_view(laundry).lines().map(line => "{line}")
+  lines = spirit_view(laundry, _ => true).lines().map(line => "{line}")
   expect lines.has(
     "    flour sack     14 lb [tartan sheet 11 [cotton sheet 9 [linen sheet 7 [SEALSKIN 5]]]]"
   )
@@ -153,6 +153,25 @@ test "all through a game, each side's view has what it should, at its true weigh
       expect read_view(view(game, "sula")) == everything.filter(entry => laundry.is_bare(entry.0))
     }
 
+    game.play(whose_turn(game), random_move(edit rng, game)) catch _ {}  // Many are refused.
+  }
+}
+
+test "a spirit's view marks just the bundles whose carry would be refused" (seed: Int) {
+  var rng = random.new(seed), game = sample_game(["bo"])
+  while not game.is_over() {
+    shown = view(game, "bo")
+    marked = shown.lines().filter(line => line.ends_with(" (can't be carried)"))
+    var refused = List<Piece?>()
+    for bundle in game.laundry.outer_bundles().sorted_by(each => Int(each.room)) {
+      var trial = copy game
+      trial.play("bo", :trick(:carry(bundle.outside))) catch refusal {
+        if refusal is :already_carried(_) { refused.push(bundle.outside) }
+      }
+    }
+
+    expect marked.map(line => Piece.from_name(line.trim().cut(' ').0)) == refused
+    expect not view(game, "sula").contains("carried")
     game.play(whose_turn(game), random_move(edit rng, game)) catch _ {}  // Many are refused.
   }
 }

@@ -12,6 +12,7 @@ pub type Refusal =
   | changes_nothing
   | bares_skin
   | too_heavy
+  | already_carried(Piece)
   | empty(Piece)
   | out_of_breath
   | only_for_spirits
@@ -41,6 +42,8 @@ pub fn Refusal.explanation(self) -> Text {
     :changes_nothing => "That would change nothing."
     :bares_skin => "That would leave the sealskin in plain sight."
     :too_heavy => "That would make a bundle of over a stone (14 lb)."
+    :already_carried(piece) =>
+      "The {piece.title} has already been carried, and must wait for the bell."
     :empty(piece) => "By its weight, the {piece.title} is empty."
     :out_of_breath => "You haven't the breath for that. You can sniff, or wait."
     :only_for_spirits => "Only a spirit can do that. You can sniff, unwrap or wait."

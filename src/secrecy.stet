@@ -11,7 +11,8 @@ part of house
 import ./laundry { Bundle }
 import ./tricks { Trick }
 
-// Both have a game under way, and only its laundry and the details of its history may differ.
+// Both have a game under way, and only its laundry, what has been carried and the details of its
+// history may differ.
 spec fn look_alike(a: House, b: House) -> Bool {
   a.name == b.name
     and a.members == b.members
@@ -71,7 +72,10 @@ pub fn tricks_keep_secret(
 
   prove a.game == turns.after(before_a, player, :trick(trick_a))
   prove b.game == turns.after(before_b, player, :trick(trick_b))
+  proof turns.trick_passes_the_turn(before_a, player, trick_a)
+  prove game_in(a).phase is :hiding(_) | :searching
   proof tricks_sound_alike(before_a, before_b, player, trick_a, trick_b)
+  prove games_look_alike(game_in(a), game_in(b))
   prove look_alike(a, b)
   proof news_is_alike(game_in(a), game_in(b), before_a.history.size)
   proof_only(keeps_secret(a, b, told_a, told_b))

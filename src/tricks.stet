@@ -28,6 +28,18 @@ pub fn played(laundry: Laundry, trick: Trick) -> Laundry {
   // So the replay loses nothing by leaving passes out.
   claim if succeeds and trick is :pass { result == laundry }
 
+  // Only a carry takes a piece out of its room, and it takes the whole bundle to the next one.
+  claim if succeeds and trick is not :carry(_) {
+    every piece: Piece { result.room(piece) == laundry.room(piece) }
+  }
+
+  claim if succeeds and trick is :carry(bundle) {
+    every piece: Piece {
+      was = laundry.room(piece)
+      result.room(piece) == if laundry.is_part_of(piece, bundle) { was.next() } else { was }
+    }
+  }
+
   var next = copy laundry
   match trick {
     :pack(piece, wrapper) => pack(edit next, piece, wrapper)
@@ -37,6 +49,14 @@ pub fn played(laundry: Laundry, trick: Trick) -> Laundry {
     :pass => {}
   }
 
+  prove if trick is :unpack(_) {
+    every piece: Piece { next.room(piece) == laundry.room(piece) }
+  }
+
+  prove if trick is not :carry(_) {
+    every piece: Piece { next.room(piece) == laundry.room(piece) }
+  }
+
   if next == laundry and trick is not :pass { fail Refusal.changes_nothing }
   if next.is_bare(:skin) { fail Refusal.bares_skin }
   if not can_be_lifted(next) { fail Refusal.too_heavy }
@@ -44,6 +64,10 @@ pub fn played(laundry: Laundry, trick: Trick) -> Laundry {
 }
 
 fn pack(edit laundry: Laundry, piece: Piece, wrapper: Piece) {
+  claim if succeeds {
+    every other: Piece { laundry.room(other) == (old laundry).room(other) }
+  }
+
   if not wrapper.is_wrapper() { fail Refusal.not_a_wrapper(wrapper) }
   if laundry.room(piece) != laundry.room(wrapper) { fail Refusal.different_rooms }
   if laundry.is_part_of(wrapper, piece) { fail Refusal.inside_itself }
@@ -51,6 +75,10 @@ fn pack(edit laundry: Laundry, piece: Piece, wrapper: Piece) {
 }
 
 fn exchange(edit laundry: Laundry, first: Piece, second: Piece) {
+  claim if succeeds {
+    every other: Piece { laundry.room(other) == (old laundry).room(other) }
+  }
+
   if first == second { fail Refusal.changes_nothing }
   if laundry.room(first) != laundry.room(second) { fail Refusal.different_rooms }
   if laundry.is_inside(first, second) or laundry.is_inside(second, first) {
@@ -63,8 +91,20 @@ fn exchange(edit laundry: Laundry, first: Piece, second: Piece) {
 }
 
 fn carry(edit laundry: Laundry, bundle: Piece) {
+  claim every piece: Piece {
+    laundry.spot(piece).wrappers == (old laundry).spot(piece).wrappers
+  }
+
+  claim every piece: Piece { laundry.weight(piece) == (old laundry).weight(piece) }
+
   if not laundry.is_bare(bundle) { fail Refusal.not_in_sight(bundle) }
   laundry.put(bundle, Spot { room: laundry.room(bundle).next() })
+}
+
+// Carrying changes no weight and bares nothing.
+pub proof fn outer_bundle_can_be_carried(laundry: Laundry, bundle: Piece) {
+  require can_be_lifted(laundry) and not laundry.is_bare(:skin) and laundry.is_bare(bundle)
+  claim played(laundry, :carry(bundle)) succeeds
 }
 
 pub proof fn skin_is_never_deep(laundry: Laundry) {

@@ -6,6 +6,8 @@ import ./name { Name }
 import ./piece { Piece, Room }
 import ./tricks { Trick }
 
+part proofs/turns
+
 pub fn after(game: Game, player: Name, move: Move) -> Game {
   var next = copy game
   next.play(player, move)
@@ -61,6 +63,29 @@ spec fn has_moved_on(before: Laundry, now: Laundry) -> Bool {
   }
 }
 
+// A carry counts for each piece that's in the bundle at that moment, until the bell rings.
+pub proof fn carry_counts_until_the_bell(game: Game, player: Name, move: Move, piece: Piece) {
+  spec is_carried = move is :trick(:carry(bundle)) and game.laundry.is_part_of(piece, bundle)
+  claim if after(game, player, move) returns next {
+    next.carried.has(piece)
+      == (next.bells == game.bells and (game.carried.has(piece) or is_carried))
+  }
+}
+
+// An outer bundle can be carried unless some piece in it has been, and the refusal names one.
+pub proof fn no_piece_is_carried_twice(game: Game, bundle: Piece) {
+  require game.phase is :hiding(_) and game.laundry.is_bare(bundle)
+  claim if game.carried.any(piece => game.laundry.is_part_of(piece, bundle)) {
+    after(game, game.spirits[0], :trick(:carry(bundle))) fails :already_carried(piece)
+      and game.carried.has(piece)
+      and game.laundry.is_part_of(piece, bundle)
+  } else {
+    after(game, game.spirits[0], :trick(:carry(bundle))) succeeds
+  }
+
+  tricks.outer_bundle_can_be_carried(game.laundry, bundle)
+}
+
 // A player makes a move, or with none, leaves.
 pub data Action { player: Name, move: Move? }
 
@@ -74,8 +99,16 @@ pub fn laundry_keeps_moving(start: Game, actions: [Action]) -> Game {
 
   var game = start
   for action in actions {
+    invariant game.bells == start.bells
+    invariant every piece: Piece { is_ahead_if_carried(start.laundry, game, piece) }
+
     if action.move is some(move) {
-      game = after(game, action.player, move) catch _ { continue }
+      next = after(game, action.player, move) catch _ { continue }
+      prove every piece: Piece { keeps_moving(start.laundry, game, next, piece) } by {
+        piece_keeps_moving(start.laundry, game, action.player, move, piece)
+      }
+
+      game = next
     } else {
       game.withdraw(action.player)
     }
