@@ -248,6 +248,16 @@ test "the house hears what's said, and only spirits hear a whisper" with scenari
   })
 }
 
+test "padding can't push speech onto a line of its own" with scenarios {
+  with_server(() => {
+    gather("croft", ["ann", "bob"])
+    _ = send("bob", "say hm{" ".repeat(68)}THE SEA!")
+    expect receive("ann") == "bob says: hm THE SEA!\n"
+    _ = send("bob", "say {".".repeat(70)}THE SEA!")
+    expect receive("ann") == "bob says: {".".repeat(62)}\nbob says: ........THE SEA!\n"
+  })
+}
+
 test "a flood of lines is slowed down, and none is lost" with scenarios {
   with_server(() => {
     gather("croft", ["ann", "bo"])
