@@ -53,3 +53,31 @@ test "the skin starts in each of the six bundles, in one house's games or in man
 
   expect starts.size == 6
 }
+
+// One character, many times over.
+data Run { char: Int, count: Int } where 0 <= char < 8 and 1 <= count <= 80
+const run_chars: List<Text> = [" ", " ", " ", "x", "é", "\u{a0}", "\u{3000}", "🦭"]
+
+type NameSize = Int where 1 <= it <= 20
+
+test "every line of speech names its speaker and fits in 72 bytes, and only spaces are lost" (
+  name_size: NameSize,
+  runs: List<Run>,
+  is_whisper: Bool,
+) {
+  speaker = Name("b".repeat(name_size))
+  typed = "hm" + runs.map(run => run_chars[run.char].repeat(run.count)).join("")
+  request: Request = if is_whisper { :whisper(typed) } else { :say(typed) }
+  prefix = "{speaker} {if is_whisper { "whispers" } else { "says" }}: "
+  var house = house_of(["sula", speaker, "cy"])
+  messages = house.answer(speaker, request)
+
+  // Each hearer gets it as one message, so nothing can come between its lines.
+  expect messages.map(message => message.to) == house.members[if is_whisper { 1 } else { 0 }..]
+  for message in messages {
+    lines = message.text.split('\n').list()
+    for line in lines { expect line.starts_with(prefix) and line.size <= 72 }
+    expect lines.map(line => line[prefix.size..]).join("").replace(" ", "")
+      == typed.replace(" ", "")
+  }
+}
