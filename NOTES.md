@@ -2,7 +2,6 @@
 
 ## Open questions
 - Should a house be able to keep a stranger out? Anyone who guesses its name, and the welcome suggests `croft` to all, can join between games, take the selkie's part, start a game and never move. The others can only move to another house. The alternative is a password, or a way to send someone away.
-- Should long speech be broken into lines that each name the speaker? It's sent as one line, so a spirit who pads it to the width of the selkie's terminal can make the rest look like the server's own words, such as a sniff that finds the sea.
 
 ## Rules that must always hold
 1. A bundle weighs exactly as much as its wrapper and everything inside.
@@ -13,6 +12,7 @@
 6. Nobody plays out of turn, the laundry keeps moving, and the selkie wins only by baring her skin before the tide turns.
 7. The replay shows where the skin really went.
 8. At each search, every piece is in a different room from the one it was in at the search before, or at the deal for the first.
+9. Every line of speech begins with its speaker's name, and has at most 72 bytes.
 
 ## Other rules that a player would notice
 - A name, of a player or a house, is up to 20 letters and digits, in any case. A client that answers the first question with anything else is disconnected, and so is one that's silent for a minute before it has a name. After that, silence is fine.
@@ -26,5 +26,6 @@
 - A wrapper that she takes off stays in its room, and the spirits can use it again.
 - Her search ends by itself when she has no breath left.
 - The replay leaves out passes and waits, and can be asked for until the next game starts.
+- In speech, only the ordinary space parts words, and a character is one Unicode code point. Words that follow a cut word share its last line if they fit.
 - A player who hangs up is let go at once, even with lines still waiting to be read.
-- A line of over 512 bytes ends the connection, as does falling 64 KiB behind in reading. After a burst of 50 lines, counting tries at a name, a client's lines are read at 10 a second, and a blank one that has to wait gets a blank line back. A line with a control character, even a tab, is refused.
+- A line of over 512 bytes ends the connection, as does falling 256 KiB behind in reading, which is more than four others can say in one burst. After a burst of 50 lines, counting tries at a name, a client's lines are read at 10 a second, and a blank one that has to wait gets a blank line back. A line with a control character, even a tab, is refused.

@@ -33,13 +33,14 @@ Spirits see everything and can reach to any depth. They can't leave the skin bar
 
 No piece is carried twice between one bell (or the deal) and the next. A carry counts for every piece in the bundle, wrappers included, and is refused if any of them has already been carried, however it has been repacked since. The refusal names such a piece, costs nothing, and goes to that spirit alone. A spirit's view marks those bundles `(can't be carried)`. Carried pieces can still be packed, unpacked and swapped, and the bell still moves them.
 
-There are also `look`, `who`, `say`, `whisper` (among spirits), `selkie` (to take her part), `replay`, `leave` and `quit`.
+There are also `look`, `who`, `say`, `whisper` (among spirits), `selkie` (to take her part), `replay`, `leave` and `quit`. In speech, a run of spaces becomes one, and the words are sent in lines of at most 72 bytes that each begin with the speaker's name.
 
 ## Limits to know of
 - This is a game among friends. Nothing stops one person from taking two seats under two names, and a selkie who also sits as a spirit sees everything.
 - A turn has no time limit, so a player who walks away holds up that game.
 - A dropped connection is the same as leaving, and there's no way back into that game.
 - The selkie hears a rustle at each trick, and may make what she can of its timing.
+- Speech can't pass for the server's words on a terminal of 72 columns or more. A narrower terminal isn't protected, since it may wrap a line.
 - The game's numbers are fixed, and wet laundry weighs the same as dry.
 
 ## What's proved
@@ -71,7 +72,11 @@ The proofs are about calls that return. They don't rule out a panic.
 
 These stop at the messages that a house returns. They say nothing of timing, or of what a spirit chooses to `say`.
 
+**Speech** (src/speech.stet)
+- Each line that speech is broken into begins with the speaker's name, has at most 72 bytes, and has no line feed inside it.
+
 ## What's only tested
+- That `say` and `whisper` send those lines, with nothing between them, that they break in the right places, and that only spaces are lost.
 - That each line is taken as its sender's, that each message reaches just the player it's for, and that a refusal goes to nobody else. Random games over a simulated network are compared byte for byte with a house that's played beside the server.
 - That the skin is as likely to start in one bundle as in another, and that the layout gives no hint of which.
 - That each trick does what it says, and is refused only when it should be. Random sequences are compared with a separate model.

@@ -6,6 +6,7 @@ import ./name { Name }
 import ./narrator
 import ./refusal { Refusal }
 import ./replay
+import ./speech
 import ./turns
 
 part secrecy, proofs/house
@@ -95,8 +96,8 @@ pub fn House.answer(edit self, player: Name, request: Request) -> List<Message> 
     :look => [Message { to: player, text: narrator.look(@game else fail Refusal.no_game, player) }]
     :replay => [Message { to: player, text: @last_journey() }]
     :play(move) => @play(player, move)
-    :say(speech) => @to_all("{player} says: {speech}")
-    :whisper(speech) => @whisper(player, speech)
+    :say(words) => @to_all(speech.lines(player, :says, words).join("\n"))
+    :whisper(words) => @whisper(player, words)
   }
 }
 
@@ -154,14 +155,15 @@ fn news(game: Game, members: [Name], since: Size) -> List<Message> {
   members.map(to => Message { to, text: narrator.news(game, to, since) + story })
 }
 
-fn House.whisper(self, player: Name, speech: Str) -> List<Message> {
+fn House.whisper(self, player: Name, words: Str) -> List<Message> {
   // The selkie never hears one.
   claim if succeeds and @game is some(game) and not game.is_over() {
     every message in result { message.to != game.selkie }
   }
 
   if player == @members[0] { fail Refusal.selkie_whispers }
-  @members[1..].map(to => Message { to, text: "{player} whispers: {speech}" })
+  text = speech.lines(player, :whispers, words).join("\n")
+  @members[1..].map(to => Message { to, text })
 }
 
 fn House.roll_call(self) -> Text {

@@ -331,18 +331,30 @@ test "whatever a player has sent, hanging up frees the name and seat in a second
   })
 }
 
-// Sula sends the input and reads all along, while four others each say all that they can at once.
-// Returns how many of their 200 lines she hears.
-fn heard_in_uproar(input: Str) -> Int {
-  gather("croft", ["sula", "s0", "s1", "s2", "s3"])
+// These fill the longest line that can be typed. After the longest name, no two fit on one line.
+const sprawling_words: List<Text> = List.filled_by(21, i => "x".repeat(if i < 5 { 24 } else { 23 }))
+
+// After the lag, Sula sends the input and reads, while four others each say all that they can at
+// once. Returns how many of their 200 speeches she hears whole, with nothing between the lines.
+fn heard_in_uproar(input: Str, lag: Duration = 0s) -> Int {
+  talkers = List.filled_by(4, i => "{i}".repeat(20))
+  gather("croft", ["sula", talkers[0], talkers[1], talkers[2], talkers[3]])
   (heard, _) = tasks.all(
-    () => write_bytes_until("sula", input, 3s, _ => false),
-    () => tasks.map_index(4, i => {
+    () => {
+      _ = tasks.sleep(lag)
+      write_bytes_until("sula", input, 3s, _ => false).bytes().utf8_lossy()
+    },
+    () => tasks.map(talkers, talker => {
       _ = tasks.sleep(520ms)
-      write_bytes("s{i}", "say {"x".repeat(508)}\n".repeat(50), 1s)
+      write_bytes(talker, "say {sprawling_words.join(" ")}\n".repeat(50), 1s)
     }),
   )
-  heard.bytes().utf8_lossy().count("says: x")
+  speeches = talkers.map(talker => sprawling_words.map(word => "{talker} says: {word}\n").join(""))
+  speeches.sum(speech => heard.count(speech))
+}
+
+test "a player whose reading lags a little isn't cut off by the others' talk" with scenarios {
+  with_server(() => { expect heard_in_uproar("", lag: 1s) == 200 })
 }
 
 test "a player whose own lines are waiting isn't cut off by the others' talk" with scenarios {

@@ -7,8 +7,9 @@ import ./house { House, Message }
 import ./name { Name }
 import ./refusal { Refusal }
 
-// A player who falls further behind than this is disconnected.
-pub const max_outbox_size = 64 << 10
+// A player who falls further behind than this is disconnected. It holds a full burst of talk from
+// four others: 50 lines each, which grow to almost 1,300 bytes when they're broken up and named.
+pub const max_outbox_size = 256 << 10
 
 const output_added = tasks.Notify.new()
 
@@ -104,8 +105,8 @@ pub fn Village.tell(edit self, edit tx: Tx, player: Name, text: Str) {
 test "a player who never reads is cut off, and holds no more than a full outbox" {
   var village = Village {}, tx = Tx.for_test()
   expect village.arrive("ann")
-  for _ in 0..100 { village.tell(edit tx, "ann", "x".repeat(999)) }
-  text = "{"x".repeat(999)}\n".repeat(65) + "You fell too far behind.\n"
+  for _ in 0..300 { village.tell(edit tx, "ann", "x".repeat(999)) }
+  text = "{"x".repeat(999)}\n".repeat(262) + "You fell too far behind.\n"
   expect village.take_outbox("ann") == Outbox { text, is_last: true }
 }
 

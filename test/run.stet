@@ -65,10 +65,13 @@ fn main() {
 
   // A line may have 512 bytes.
   speech = "x".repeat(508)
-  for edit clients in houses {
+  for house in 0..house_count {
+    edit clients = houses[house]
     for edit client in clients { client.hear("The spirits win! ***\n--- The skin's journey") }
     clients[0].send("say {speech}")
-    for edit client in clients { client.hear("says: {speech}\n") }
+    prefix = "h{house}p0 says: "
+    lines = speech.bytes.chunks(72 - prefix.size).map(chunk => "{prefix}{chunk.utf8_lossy()}\n")
+    for edit client in clients { client.hear(lines.join("")) }
     clients[0].send("say {speech}x")
     clients[0].hear("That line is too long.")
     clients[1].hear("has left")
