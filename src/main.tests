@@ -52,6 +52,19 @@ test "a bad name closes the connection" with scenarios {
   })
 }
 
+const question = "What is your name?\n"
+const name_rule = "! A name is one word of up to 20 letters (a to z) and digits.\n"
+
+test "after a slip at the first question, it's asked again" with scenarios {
+  with_server(() => {
+    arrive("ann")
+    expect send("other", "") == greeting + name_rule + question
+    expect send("other", "ann") == "! That name is taken.\n{question}"
+    expect send("other", "mary ann") == name_rule + question
+    expect send("other", "mairi").starts_with("Welcome, mairi.")
+  })
+}
+
 test "a client has a minute to give a name" with scenarios {
   with_server(() => {
     expect receive("a") == greeting
