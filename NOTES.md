@@ -15,7 +15,7 @@
 9. Every line of speech begins with its speaker's name, and has at most 72 bytes.
 
 ## Other rules that a player would notice
-- A name, of a player or a house, is up to 20 letters and digits, in any case. A client that answers the first question with anything else is disconnected, and so is one that's silent for a minute before it has a name. After that, silence is fine.
+- A name, of a player or a house, is up to 20 letters and digits, in any case. A client that answers the first question with anything else is given the rule and asked again, and is disconnected at the third such answer. A taken name isn't one of the three. A client that's silent for a minute before it has a name is disconnected too. After that, silence is fine.
 - Whoever is first in a house is its selkie. Between games anyone there may take her part or start a game, and if she leaves, her part goes to the next in line.
 - Anyone who knows a house's name may join it, but not during a game. A house lasts until it's empty.
 - The spirits' order carries over from one bell to the next. If one leaves, the others take those turns. If the selkie or the last spirit leaves, nobody wins, and those who remain get the replay.

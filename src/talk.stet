@@ -10,6 +10,10 @@ import ./village { Shared }
 
 const max_line_size = 512
 
+// A client that gives this many bad names is dropped, since it may be speaking some other protocol.
+// The listener drops a web request by itself.
+const max_slips = 3
+
 // Lines that come faster than this wait, so that one client can't keep the server busy, or flood
 // the others' outboxes.
 const pace = BucketLimit { n: 10, per: 1s, burst: 50 }
@@ -33,8 +37,7 @@ pub fn handle_connection(edit connection: listener.Connection) {
   var allowance = Bucket.full(pace, Clock.monotonic())
   connection.send("~~~ The Selkie's Washing Day ~~~\n")
 
-  // A client that can't give a name is dropped, since it may be speaking some other protocol.
-  guest = ask_name(edit connection, edit allowance) else return connection.send("! {name.rule}\n")
+  guest = ask_name(edit connection, edit allowance) else return
   connection.send("Welcome, {guest.player}. Type help for the rules.\n")
   connection.send("To play, join the same house as your friends, by any name: join croft\n")
 
@@ -44,7 +47,8 @@ pub fn handle_connection(edit connection: listener.Connection) {
 }
 
 fn ask_name(edit connection: listener.Connection, edit allowance: Bucket) -> Guest? {
-  loop {
+  var slips = 0
+  while slips < max_slips {
     connection.send("What is your name?\n")
     connection.mark_idle()
     line = connection.read_line(max_line_size)
@@ -53,10 +57,17 @@ fn ask_name(edit connection: listener.Connection, edit allowance: Bucket) -> Gue
       if tasks.sleep(delay) is not :woke { fail listener.EndReason.draining }
     }
 
-    player = try Name.of(line.utf8_lossy().trim().lower_ascii())
+    player = Name.of(line.utf8_lossy().trim().lower_ascii()) else {
+      connection.send("! {name.rule}\n")
+      slips += 1
+      continue
+    }
+
     if shared_state.change(Shared, (state, _) => state.arrive(player)) { return Guest { player } }
     connection.send("! That name is taken.\n")
   }
+
+  none
 }
 
 fn converse(edit connection: listener.Connection, edit allowance: Bucket, player: Name) {
