@@ -124,6 +124,16 @@ test "a client has a minute to give a name, after a slip too" with scenarios {
   })
 }
 
+test "nobody is steered to a particular house" with scenarios {
+  with_server(() => {
+    expect send("ann", "ann")
+      == greeting
+        + "Welcome, ann. Type help for the rules.\n"
+        + "To play, agree on a house name that others won't guess, and type: join NAME\n"
+    expect send("ann", "join") == "! Put it like this: join NAME\n"
+  })
+}
+
 test "a player stays through a typo and a long silence, and then quits" with scenarios {
   with_server(() => {
     arrive("ann")
