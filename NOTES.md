@@ -1,7 +1,7 @@
 # Notes
 
 ## Open questions
-- Should a house be able to keep a stranger out? Anyone who guesses its name, and the welcome suggests `croft` to all, can join between games, take the selkie's part, start a game and never move. The others can only move to another house. The alternative is a password, or a way to send someone away.
+None.
 
 ## Rules that must always hold
 1. A bundle weighs exactly as much as its wrapper and everything inside.

@@ -7,7 +7,7 @@ A hidden-movement game for two to five players, served over TCP. A selkie search
     stet build
     tmp/main --listen 127.0.0.1:7777
 
-Each player connects with any line-by-line client, such as `nc 127.0.0.1 7777`. Give a name, type `join croft` (or any name that you agree on), and then `start` once everyone is in. `help` has the rules. Many houses can play at once. Nothing is saved, and there are no passwords or encryption.
+Each player connects with any line-by-line client, such as `nc 127.0.0.1 7777`. Give a name, agree with your friends on a house name that others won't guess, type `join` and that name, and then `start` once everyone is in. `help` has the rules. Many houses can play at once. Nothing is saved, and there are no passwords or encryption.
 
 ## The game
 
@@ -37,6 +37,7 @@ There are also `look`, `who`, `say`, `whisper` (among spirits), `selkie` (to tak
 
 ## Limits to know of
 - This is a game among friends. Nothing stops one person from taking two seats under two names, and a selkie who also sits as a spirit sees everything.
+- A house has no password. Anyone who knows or guesses its name can join it between games.
 - A turn has no time limit, so a player who walks away holds up that game.
 - A dropped connection is the same as leaving, and there's no way back into that game.
 - The selkie hears a rustle at each trick, and may make what she can of its timing.

@@ -19,7 +19,7 @@ pub fn parse(bytes: [u8]) -> Command {
     ["help" | "rules" | "?", ..] => :help
     ["quit"] => :quit
     ["join", house] => :join(Name.of(house) else fail Refusal.bad_name)
-    ["join", ..] => fail Refusal.usage("join croft")
+    ["join", ..] => fail Refusal.usage("join NAME")
     ["leave"] => :leave
     ["who"] => :in_house(:who)
     ["selkie"] => :in_house(:be_selkie)

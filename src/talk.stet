@@ -39,7 +39,7 @@ pub fn handle_connection(edit connection: listener.Connection) {
 
   guest = ask_name(edit connection, edit allowance) else return
   connection.send("Welcome, {guest.player}. Type help for the rules.\n")
-  connection.send("To play, join the same house as your friends, by any name: join croft\n")
+  connection.send("To play, agree on a house name that others won't guess, and type: join NAME\n")
 
   // A player may wait a long time for a turn. TCP keepalive drops a dead one.
   connection.idle_timeout = forever
