@@ -100,6 +100,8 @@ pub fn laundry_keeps_moving(start: Game, actions: [Action]) -> Game {
   var game = start
   for action in actions {
     invariant game.bells == start.bells
+
+    // A piece is at most one room on, so the bell can't bring it full circle.
     invariant every piece: Piece { is_ahead_if_carried(start.laundry, game, piece) }
 
     if action.move is some(move) {

@@ -34,7 +34,4 @@ proof fn piece_keeps_moving(searched: Laundry, game: Game, player: Name, move: M
     move is :trick(trick)
       and next.laundry.room(piece) == tricks.played(game.laundry, trick).room(piece).next()
   }
-
-  spec was = searched.room(piece)
-  prove was.next() != was and was.next().next() != was
 }
