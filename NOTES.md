@@ -8,7 +8,7 @@ None.
 2. Nothing is ever packed inside itself, however indirectly.
 3. A sniff finds the sea when the skin is in that room under few enough layers, and at no other time.
 4. No laundry is lost or doubled, and the skin is never buried too deep to be dug out in one turn.
-5. Until the game is over, the selkie learns nothing but the outer bundles, their weights and what she sniffs. She's told nothing of what has been carried, or of a carry that was refused.
+5. Until the game is over, the selkie learns nothing but the outer bundles, their weights and what she sniffs. Until then, she's told nothing of what has been carried, or of a carry that was refused.
 6. Nobody plays out of turn, the laundry keeps moving, and the selkie wins only by baring her skin before the tide turns.
 7. The replay shows where the skin really went.
 8. At each search, every piece is in a different room from the one it was in at the search before, or at the deal for the first.
@@ -25,7 +25,7 @@ None.
 - A refused carry names the outermost of the bundle's carried pieces.
 - A wrapper that she takes off stays in its room, and the spirits can use it again.
 - Her search ends by itself when she has no breath left.
-- The replay leaves out passes and waits, and can be asked for until the next game starts.
+- The replay shows everyone the carries, leaves out passes, waits and refused moves, and can be asked for until the next game starts.
 - In speech, only the ordinary space parts words, and a character is one Unicode code point. Words that follow a cut word share its last line if they fit.
 - A player who hangs up is let go at once, even with lines still waiting to be read.
 - A line of over 512 bytes ends the connection, as does falling 256 KiB behind in reading, which is more than four others can say in one burst. After a burst of 50 lines, counting tries at a name, a client's lines are read at 10 a second, and a blank one that has to wait gets a blank line back. A line with a control character, even a tab, is refused.
