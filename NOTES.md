@@ -13,12 +13,17 @@ None.
 7. The replay shows where the skin really went.
 8. At each search, every piece is in a different room from the one it was in at the search before, or at the deal for the first.
 9. Every line of speech begins with its speaker's name, and has at most 72 bytes.
+10. The computer selkie never peeks. Her move depends only on what a person in her seat would have been told, and on her own chance, which has nothing to do with the deal's or the spirits'.
+11. No game ever waits on a computer player. Its move is always one that the rules allow, and play always comes back to a person, or the game ends.
+12. A person who plays the selkie is told no more of computer spirits' tricks than of people's, and no more when a stand-in takes over.
+13. A stand-in goes on from exactly where the game was, and no person's name has a star.
 
 ## Other rules that a player would notice
-- A name, of a player or a house, is up to 20 letters and digits, in any case. A client that answers the first question with anything else is given the rule and asked again, and is disconnected at the third such answer. A taken name isn't one of the three. A client that's silent for a minute before it has a name is disconnected too. After that, silence is fine.
-- Whoever is first in a house is its selkie. Between games anyone there may take her part or start a game, and if she leaves, her part goes to the next in line.
-- Anyone who knows a house's name may join it, but not during a game. A house lasts until it's empty.
-- The spirits' order carries over from one bell to the next. If one leaves, the others take those turns. If the selkie or the last spirit leaves, nobody wins, and those who remain get the replay.
+- A name, of a person or a house, is up to 20 letters and digits, in any case. A client that answers the first question with anything else is given the rule and asked again, and is disconnected at the third such answer. A taken name isn't one of the three. A client that's silent for a minute before it has a name is disconnected too. After that, silence is fine.
+- Whoever is first in a house is its selkie. Between games anyone there may take her part or start a game, and if she leaves or is dismissed, her part goes to the next in line, even a computer player.
+- Anyone who knows a house's name may join it, but not during a game. A house lasts until its last person leaves.
+- The spirits' order carries over from one bell to the next. If one leaves, the others take those turns. If the selkie or the last spirit leaves, a computer player stands in, so long as a person remains.
+- A computer selkie who stands in knows what her seat was shown earlier in that game. Computer players take no notice of speech, and remember nothing of earlier games.
 - Each room starts with two bundles that could hold the skin, and an empty wrapper. The selkie sees them before the first trick.
 - During the spirits' turns, the selkie's `look` shows what she last saw. It still does once the game is over, when anyone else's shows everything.
 - A refused move costs nothing, and nobody else hears of it. A trick that changes nothing is refused, as is unwrapping an empty wrapper.
