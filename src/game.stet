@@ -20,10 +20,11 @@ pub type Move = trick(Trick) | sniff(Room) | unwrap(Piece) | wait
 pub type Ending = skin_found | tide_turned | abandoned
 pub type Phase = hiding(tricks_left: Int) | searching | over(Ending)
 
+// The deal and each bell show the selkie the outer bundles.
 pub type Event =
-  | dealt
+  | dealt(seen: List<Bundle>)
   | tricked(spirit: Name, trick: Trick)
-  | bell_rang(Int)
+  | bell_rang(bell: Int, seen: List<Bundle>)
   | sniffed(room: Room, found_sea: Bool)
   | unwrapped(wrapper: Piece, found: List<Bundle>)
   | waited
@@ -62,13 +63,8 @@ pub fn Game.new(selkie: Name, spirits: [Name], laundry: Laundry) -> Game {
   require 1 <= spirits.size <= max_spirits and not spirits.has(selkie)
   require tricks.can_be_lifted(laundry) and not laundry.is_bare(:skin)
 
-  Game {
-    selkie,
-    spirits,
-    laundry,
-    seen: laundry.outer_bundles(),
-    history: [entry(:dealt, laundry)],
-  }
+  seen = laundry.outer_bundles()
+  Game { selkie, spirits, laundry, seen, history: [entry(:dealt(seen), laundry)] }
 }
 
 fn entry(event: Event, laundry: Laundry) -> Entry { Entry { event, skin: laundry.spot(:skin) } }
@@ -225,7 +221,7 @@ fn Game.ring_bell(edit self) {
   @breaths = min(@breaths + breaths_per_bell, max_breaths)
   @phase = :searching
   @seen = @laundry.outer_bundles()
-  @history.push(entry(:bell_rang(@bells), @laundry))
+  @history.push(entry(:bell_rang(@bells, @seen), @laundry))
 }
 
 fn Game.sniff(edit self, room: Room) {

@@ -13,7 +13,7 @@ pub fn news(game: Game, player: Name, since: Size) -> Text {
   is_selkie = player == game.selkie
   events = if is_selkie { game.events_for_selkie(since) } else { game.events(since) }
   var lines = events.map(event => if is_selkie { overheard(event) } else { describe(event) })
-  if events.has(:bell_rang(last_bell)) {
+  if events.any(event => event is :bell_rang(bell, _) and bell == last_bell) {
     lines.push("The seals are calling. The tide is about to turn!")
   }
 
@@ -22,7 +22,7 @@ pub fn news(game: Game, player: Name, since: Size) -> Text {
   }
 
   turn_begins = if is_selkie {
-    events.any(event => event is :dealt | :bell_rang(_))
+    events.any(event => event is :dealt(_) | :bell_rang(_, _))
   } else {
     game.phase is :hiding(_) and player == game.spirits[0]
   }
@@ -37,15 +37,15 @@ fn overheard(event: Event) -> Text {
 
   match event {
     :tricked(_, _) => "Something rustles in the laundry."
-    :dealt | :bell_rang(_) | :sniffed(_, _) | :unwrapped(_, _) | :waited => describe(event)
+    :dealt(_) | :bell_rang(_, _) | :sniffed(_, _) | :unwrapped(_, _) | :waited => describe(event)
   }
 }
 
 pub fn describe(event: Event) -> Text {
   match event {
-    :dealt => "Washing day begins, and the sealskin is somewhere in the laundry."
+    :dealt(_) => "Washing day begins, and the sealskin is somewhere in the laundry."
     :tricked(spirit, trick) => "{spirit} {describe_trick(trick)}."
-    :bell_rang(bell) => "Bell {bell} of {last_bell} rings, and every bundle moves on a room."
+    :bell_rang(bell, _) => "Bell {bell} of {last_bell} rings, and every bundle moves on a room."
     :sniffed(room, true) => "The selkie sniffs the {room.title}: salt and kelp. THE SEA!"
     :sniffed(room, false) => "The selkie sniffs the {room.title}: only {plain_smell(room)}."
     :unwrapped(wrapper, found) => {

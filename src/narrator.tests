@@ -175,3 +175,17 @@ test "a spirit's view marks just the bundles whose carry would be refused" (seed
     game.play(whose_turn(game), random_move(edit rng, game)) catch _ {}  // Many are refused.
   }
 }
+
+test "the bundles in the selkie's events are just those that she was shown" (seed: Int) {
+  var rng = random.new(seed), game = sample_game(["bo"]), since = 0
+  while not game.is_over() {
+    for event in game.events_for_selkie(since) {
+      if event is :dealt(seen) | :bell_rang(_, seen) {
+        expect news(game, "sula", since).contains(selkie_view(seen))
+      }
+    }
+
+    since = game.history.size
+    game.play(whose_turn(game), random_move(edit rng, game)) catch _ {}  // Many are refused.
+  }
+}

@@ -78,7 +78,7 @@ fn note_place(edit lines: List<Text>, was: Spot?, now: Spot) {
 // The story is written down by watching the laundry, and never from the game's own history.
 test "a replay tells exactly what happened in a whole game" (seed: Int) {
   var rng = random.new(seed), game = sample_game(["bo", "cy", "di"])
-  var story: List<Text> = [narrator.describe(:dealt)]
+  var story: List<Text> = [narrator.describe(:dealt(game.seen))]
   note_place(edit story, none, game.laundry.spot(:skin))
   while not game.is_over() {
     before = copy game
@@ -93,7 +93,10 @@ test "a replay tells exactly what happened in a whole game" (seed: Int) {
 
         hidden = copy tricks.played(before.laundry, trick).spot(:skin)
         note_place(edit story, was, hidden)
-        if game.bells > before.bells { story.push(narrator.describe(:bell_rang(game.bells))) }
+        if game.bells > before.bells {
+          story.push(narrator.describe(:bell_rang(game.bells, game.seen)))
+        }
+
         note_place(edit story, hidden, game.laundry.spot(:skin))
       }
       :sniff(room) => {

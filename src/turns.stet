@@ -25,7 +25,7 @@ pub proof fn game_begins_with_four_tricks(selkie: Name, spirits: [Name], laundry
       and game.phase == :hiding(4)
       and game.bells == 0
       and game.breaths == 0
-      and game.history == [Entry { event: :dealt, skin: laundry.spot(:skin) }]
+      and game.history == [Entry { event: :dealt(game.seen), skin: laundry.spot(:skin) }]
   }
 }
 
@@ -179,7 +179,8 @@ pub proof fn history_follows_the_skin(game: Game, player: Name, move: Move) {
       if next.bells == game.bells {
         added == [tricked]
       } else {
-        added == [tricked, Entry { event: :bell_rang(next.bells), skin: now }]
+        rang = Entry { event: :bell_rang(next.bells, next.seen), skin: now }
+        added == [tricked, rang]
       }
     } else {
       added.size == 1 and added[0].skin == now and (added[0].event is :waited) == (move is :wait)
