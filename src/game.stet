@@ -193,15 +193,22 @@ pub fn Game.play(edit self, player: Name, move: Move) {
   }
 }
 
-fn Game.play_trick(edit self, trick: Trick) {
-  :hiding(tricks_left) = @phase else panic("a trick is only played in a spirit's turn")
+// The laundry as the trick would leave it. This fails if the rules don't allow the trick.
+pub fn Game.laundry_after(self, trick: Trick) -> Laundry {
   next = tricks.played(@laundry, trick)
-  if trick is :carry(bundle) {
-    // Two carries and the bell would bring a piece back to where the selkie last searched.
-    if @carried_piece_in(bundle) is some(piece) { fail Refusal.already_carried(piece) }
-    @carried += @laundry.parts(bundle)
+
+  // Two carries and the bell would bring a piece back to where the selkie last searched.
+  if trick is :carry(bundle) and @carried_piece_in(bundle) is some(piece) {
+    fail Refusal.already_carried(piece)
   }
 
+  next
+}
+
+fn Game.play_trick(edit self, trick: Trick) {
+  :hiding(tricks_left) = @phase else panic("a trick is only played in a spirit's turn")
+  next = @laundry_after(trick)
+  if trick is :carry(bundle) { @carried += @laundry.parts(bundle) }
   @laundry = next
   spirit = @spirits.remove(0)
   @spirits.push(spirit)

@@ -10,6 +10,13 @@ pub data Spot { room: Room, wrappers: List<Piece> = [] }
 // All that can be told about a bundle without opening it.
 pub data Bundle { outside: Piece, room: Room, weight: Int }
 
+// The most layers that the skin could be under in this bundle, going by its weight, or 0 if the
+// skin can't be in it. No wrapper is lighter than a sheet.
+pub fn Bundle.most_layers(self) -> Int {
+  spare = @weight - @outside.weight - Piece.skin.weight
+  if @outside.is_wrapper() and spare >= 0 { 1 + spare / Piece.linen.weight } else { 0 }
+}
+
 pub type Laundry { spots: List<Spot> }
   // Each piece is at exactly one spot.
   claim @spots.size == Piece.all.size

@@ -38,3 +38,10 @@ test "two layers hide the sea in the wash house, and nowhere else" {
   laundry.move_on()
   expect Room.all.filter(room => laundry.smells_of_sea(room)) == [:iron]
 }
+
+test "a bundle's weight limits how deep the skin could be in it" {
+  sheets = [2, 6, 7, 8, 9, 12, 13, 14].map(weight => Bundle { outside: :linen, room: :dry, weight })
+  expect sheets.map(bundle => bundle.most_layers()) == [0, 0, 1, 1, 2, 3, 4, 4]
+  expect Bundle { outside: :willow, room: :dry, weight: 14 }.most_layers() == 3
+  expect Bundle { outside: :kilt, room: :dry, weight: 5 }.most_layers() == 0
+}

@@ -1,5 +1,6 @@
 // A game whose layout is known, for the tests of several modules.
 import random { Rng }
+import ./deal { deal }
 import ./game { Game, Move }
 import ./laundry { Laundry, Spot }
 import ./name { Name }
@@ -68,4 +69,26 @@ pub fn random_move(edit rng: Rng, game: Game) -> Move {
   }
 
   moves[rng.below(moves.size)]
+}
+
+// How many of 1,000 deals the selkie wins. Each side is given a seed for each move.
+pub fn selkie_wins(selkie: fn(Game, Int) -> Move, spirit: fn(Game, Int) -> Trick) -> Int {
+  var rng = random.new(1), wins = 0
+  for _ in 0..1000 {
+    var game = Game("sula", ["bo"], deal(rng.below(Int.max_value())))
+    while not game.is_over() {
+      seed = rng.below(Int.max_value())
+      move: Move = if game.phase is :searching {
+        selkie(game, seed)
+      } else {
+        :trick(spirit(game, seed))
+      }
+
+      game.play(whose_turn(game), move)
+    }
+
+    if game.phase is :over(:skin_found) { wins += 1 }
+  }
+
+  wins
 }
