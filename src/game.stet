@@ -32,6 +32,9 @@ pub type Event =
 // An event, and where the skin was just after it.
 pub data Entry { event: Event, skin: Spot }
 
+// What the selkie has been told of a game.
+pub data Knowledge { events: List<Event>, seen: List<Bundle>, bells: Int, breaths: Int }
+
 pub type Game {
   pub readonly selkie: Name,
   pub readonly spirits: List<Name>,  // in the order of their coming turns
@@ -90,6 +93,10 @@ pub fn Game.events_for_selkie(self, since: Size) -> List<Event> {
   } else {
     entry.event
   })
+}
+
+pub fn Game.knowledge(self) -> Knowledge {
+  Knowledge { events: @events_for_selkie(0), seen: @seen, bells: @bells, breaths: @breaths }
 }
 
 // This looks at nothing that's hidden, so the selkie can't probe the laundry with moves out of

@@ -17,7 +17,7 @@ pub fn guesses(events: [Event]) -> List<Guess> {
   for event in events {
     match event {
       :dealt(seen) => {
-        held = places_in(seen).filter(place => place.layers <= 2)  // No deal goes deeper.
+        held = as_dealt(seen)
         in_sight = seen
       }
       :bell_rang(_, seen) => {
@@ -53,6 +53,12 @@ fn places_in(bundles: [Bundle]) -> List<Guess> {
 fn odds_of_depth(bundle: Bundle, layers: Int) -> F64 {
   most = bundle.most_layers()
   F64(layers) / F64(most * (most + 1) / 2)
+}
+
+// A deal is as likely to put the skin in one bundle as in another, under one layer or two.
+fn as_dealt(seen: [Bundle]) -> List<Guess> {
+  places = places_in(seen).filter(place => place.layers <= 2)
+  places.map(place => Guess { ..place, odds: 1.0 / F64(min(place.bundle.most_layers(), 2)) })
 }
 
 // The odds that were on the opened bundle go to what came out of it, a layer nearer.
