@@ -1,12 +1,23 @@
 // Reads what a player typed.
 import ./game { Move }
-import ./name { Name }
+import ./name { Name, PlainName }
 import ./piece { Piece, Room }
 import ./refusal { Refusal }
 
 pub type Command = nothing | help | quit | join(house: Name) | leave | in_house(Request)
 
-pub type Request = who | be_selkie | start | look | replay | play(Move) | say(Text) | whisper(Text)
+pub type Part = selkie | spirit
+
+pub type Request =
+  | who
+  | be_selkie
+  | summon(Part)
+  | start
+  | look
+  | replay
+  | play(Move)
+  | say(Text)
+  | whisper(Text)
 
 pub fn parse(bytes: [u8]) -> Command {
   line = bytes.utf8() else fail Refusal.unreadable
@@ -18,11 +29,14 @@ pub fn parse(bytes: [u8]) -> Command {
     [] => :nothing
     ["help" | "rules" | "?", ..] => :help
     ["quit"] => :quit
-    ["join", house] => :join(Name.of(house) else fail Refusal.bad_name)
+    ["join", house] => :join(PlainName.of(house) else fail Refusal.bad_name)
     ["join", ..] => fail Refusal.usage("join NAME")
     ["leave"] => :leave
     ["who"] => :in_house(:who)
     ["selkie"] => :in_house(:be_selkie)
+    ["summon", "spirit"] => :in_house(:summon(:spirit))
+    ["summon", "selkie"] => :in_house(:summon(:selkie))
+    ["summon", ..] => fail Refusal.usage("summon spirit, or summon selkie")
     ["start"] => :in_house(:start)
     ["look"] => :in_house(:look)
     ["replay"] => :in_house(:replay)

@@ -25,7 +25,13 @@ expect parse("unwrap linen basket") fails :unknown_piece("basket")
 expect parse(each("pack kilt", "pack kilt and coat in linen")) fails :usage("pack kilt in linen")
 expect parse(each("sniff", "sniff attic")) fails :unknown_room
 expect parse(each("wait a moment", "pass the salt")) fails :unknown_command
-expect parse("join croft!") fails :bad_name
+expect parse(each("join croft!", "join *ailsa")) fails :bad_name
+expect parse("Summon SELKIE") == :in_house(:summon(:selkie))
+
+expect parse(each("summon", "summon kelpie", "summon spirit now")) fails :usage(
+  "summon spirit, or summon selkie"
+)
+
 expect parse(each("look\rlook", "say a\tb", "unwrap \u{1b}[2J")) fails :unreadable
 expect parse([0xff]) fails :unreadable
 

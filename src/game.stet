@@ -74,6 +74,15 @@ fn entry(event: Event, laundry: Laundry) -> Entry { Entry { event, skin: laundry
 
 pub fn Game.is_over(self) -> Bool { @phase is :over(_) }
 
+// Whose turn it is.
+pub fn Game.due(self) -> Name? {
+  match @phase {
+    :hiding(_) => @spirits[0]
+    :searching => @selkie
+    :over(_) => none
+  }
+}
+
 // The outermost piece of the bundle that has been carried. While it has one, it can't be carried.
 pub fn Game.carried_piece_in(self, bundle: Piece) -> Piece? {
   claim (result is none) == every piece in @carried { not @laundry.is_part_of(piece, bundle) }
@@ -102,12 +111,7 @@ pub fn Game.knowledge(self) -> Knowledge {
 // This looks at nothing that's hidden, so the selkie can't probe the laundry with moves out of
 // turn.
 fn Game.turn_refusal(self, player: Name, move: Move) -> Refusal? {
-  due = match @phase {
-    :hiding(_) => @spirits[0]
-    :searching => @selkie
-    :over(_) => return :no_game
-  }
-
+  due = @due() else return :no_game
   if move is :trick(_) and player == @selkie { return :only_for_spirits }
   if move is not :trick(_) and player != @selkie { return :only_for_selkie }
   if player != due { :not_your_turn(due) } else { none }

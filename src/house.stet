@@ -1,8 +1,9 @@
 // A group of players who play together. Each method returns what they are to be told.
-import ./command { Request }
+import ./command { Part, Request }
+import ./computer
 import ./deal { deal }
 import ./game { Game, Move, max_spirits }
-import ./name { Name }
+import ./name { Name, is_computer }
 import ./narrator
 import ./refusal { Refusal }
 import ./replay
@@ -26,7 +27,7 @@ pub type House { name: Name, members: List<Name> = [], game: Game? = none }
 
 pub fn House.new(name: Name) -> House { House { name } }
 
-pub fn House.is_empty(self) -> Bool { @members.is_empty() }
+pub fn House.has_people(self) -> Bool { @members.any(member => not is_computer(member)) }
 
 fn House.is_playing(self) -> Bool { @game is some(game) and not game.is_over() }
 
@@ -38,11 +39,40 @@ pub fn House.join(edit self, player: Name) -> List<Message> {
 
   claim @game == old @game
 
+  @check_seat_is_free()
+  @seat(player, :spirit)
+}
+
+fn House.summon(edit self, part: Part) -> List<Message> {
+  @check_seat_is_free()
+  @seat(@free_computer(), part)
+}
+
+fn House.check_seat_is_free(self) {
   if @is_playing() { fail Refusal.game_under_way }
   if @members.size > max_spirits { fail Refusal.house_full }
-  @members.push(player)
-  hint = if @members.size > 1 { "\nType start when everyone is here." } else { "" }
-  @to_all("{player} comes in. {@roll_call()}{hint}")
+}
+
+fn House.seat(edit self, player: Name, part: Part) -> List<Message> {
+  proved require not @is_playing()
+
+  match part {
+    :selkie => @members.insert(0, player)
+    :spirit => @members.push(player)
+  }
+
+  hint = if @members.size > 1 {
+    "Type start when everyone is here."
+  } else {
+    "To play against the computer, type: summon spirit, or summon selkie"
+  }
+
+  @to_all("{player} comes in. {@roll_call()}\n{hint}")
+}
+
+fn House.free_computer(self) -> Name {
+  name.computers.first_where(each => not @members.has(each))
+    else panic("a person and the seat to be filled leave room for only three computer players")
 }
 
 spec fn without(game: Game, player: Name) -> Game {
@@ -71,7 +101,7 @@ pub fn House.leave(edit self, player: Name) -> List<Message> {
     every seat in 1..@members.size { @members[seat] != player and seated[1..].has(@members[seat]) }
   }
 
-  if @is_empty() { return [] }
+  if not @has_people() { return [] }
   notices = @to_all("{player} has left. {@roll_call()}")
   if not was_playing { return notices }
   game = @game else return notices
@@ -92,6 +122,7 @@ pub fn House.answer(edit self, player: Name, request: Request) -> List<Message> 
   match request {
     :who => [Message { to: player, text: @roll_call() }]
     :be_selkie => @make_selkie(player)
+    :summon(part) => @summon(part)
     :start => @start()
     :look => [Message { to: player, text: narrator.look(@game else fail Refusal.no_game, player) }]
     :replay => [Message { to: player, text: @last_journey() }]
@@ -143,6 +174,25 @@ fn House.play(edit self, player: Name, move: Move) -> List<Message> {
   since = game.history.size
   game.play(player, move)
   news(game, @members, since)
+}
+
+// Makes each move that's due from a computer player. This has to follow every answer and leaving.
+pub fn House.play_computers(edit self) -> List<Message> {
+  var messages = List<Message>()
+  while @is_computer_due() {
+    // Each move has a fresh seed, so it has nothing to do with the deal's or the other side's.
+    messages += @play_computer(Random.below(Int.max_value()))
+  }
+
+  messages
+}
+
+fn House.is_computer_due(self) -> Bool { @game?.due() is some(player) and is_computer(player) }
+
+fn House.play_computer(edit self, seed: Int) -> List<Message> {
+  game = @game else panic("a computer player is only due in a game")
+  player = game.due() else panic("a computer player is due")
+  @play(player, computer.choose(game, seed)) catch _ { panic("the rules allow a computer's move") }
 }
 
 fn House.last_journey(self) -> Text {

@@ -1,3 +1,4 @@
+import ./game { Event }
 import ./piece { Room }
 
 fn house_of(players: [Name]) -> House {
@@ -79,5 +80,35 @@ test "every line of speech names its speaker and fits in 72 bytes, and only spac
     for line in lines { expect line.starts_with(prefix) and line.size <= 72 }
     expect lines.map(line => line[prefix.size..]).join("").replace(" ", "")
       == typed.replace(" ", "")
+  }
+}
+
+// The player and the move behind an event, if it was a move.
+fn move_behind(event: Event, selkie: Name) -> (Name, Move)? {
+  match event {
+    :tricked(spirit, trick) => (spirit, :trick(trick))
+    :sniffed(room, _) => (selkie, :sniff(room))
+    :unwrapped(wrapper, _) => (selkie, :unwrap(wrapper))
+    :waited => (selkie, :wait)
+    :dealt(_) | :bell_rang(_, _) => none
+  }
+}
+
+test "computers move in turn, and are told and replayed just as if people had typed their moves" {
+  var house = house_of(["ann"])
+  for _ in 0..each(1..5) { _ = house.answer("ann", :summon(each(Part.all))) }
+  _ = house.answer("ann", :start)
+  while house.is_playing() {
+    var typed = copy house, expected = List<Message>()
+    told = house.play_computers()
+    for event in game_in(house).events(game_in(typed).history.size) {
+      (player, move) = move_behind(event, house.members[0]) else continue
+      expect is_computer(player)
+      expected += typed.answer(player, :play(move))
+    }
+
+    expect told == expected and house == typed
+    if not house.is_playing() { break }
+    _ = house.answer("ann", :play(if house.members[0] == "ann" { :wait } else { :trick(:pass) }))
   }
 }

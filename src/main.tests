@@ -56,7 +56,16 @@ test "after a slip at the first question, it's asked again" with scenarios {
   })
 }
 
-type Answer = taken | empty | blank | accented | two_words | too_long | control | other_protocol
+type Answer =
+  | taken
+  | empty
+  | blank
+  | accented
+  | two_words
+  | too_long
+  | control
+  | starred
+  | other_protocol
 
 table line_for(answer: Answer) -> Str {
   :taken          => "ann"
@@ -66,6 +75,7 @@ table line_for(answer: Answer) -> Str {
   :two_words      => "mary ann"
   :too_long       => "abcdefghijklmnopqrstu"
   :control        => "bo\u{1b}[D"
+  :starred        => "*ailsa"
   :other_protocol => "EHLO there"
 }
 
@@ -304,6 +314,99 @@ test "spirits who all play at once still go in turn" with scenarios {
   })
 }
 
+const rustle = "Something rustles in the laundry.\n"
+
+// A text's lines, with each view of the laundry as one line that says so.
+fn outline(text: Str) -> Text {
+  var lines = text.lines().map(line => if line.starts_with("  ") { "(view)" } else { line })
+  lines.dedup()
+  lines.join("\n")
+}
+
+test "someone who is alone is told of summon, and plays against computer spirits" with scenarios {
+  with_server(() => {
+    arrive("ann")
+    expect send("ann", "summon spirit").starts_with("! You aren't in a house.")
+    expect send("ann", "join croft").ends_with("type: summon spirit, or summon selkie\n")
+    expect send("ann", "start")
+      == "! It takes at least one spirit. Have a friend join, or type: summon spirit\n"
+    expect send("ann", "summon spirit\nsummon spirit").count("comes in.") == 2
+    expect send("ann", "who") == "House croft: the selkie is ann. Spirits: *ailsa, *bran.\n"
+
+    opening = send("ann", "start")
+    expect outline(opening) == """
+      Washing day begins, and the sealskin is somewhere in the laundry.
+      (view)
+      It's *ailsa's turn. 4 tricks before bell 1, and the selkie has 0 breaths saved.
+      Something rustles in the laundry.
+      It's *bran's turn. 3 tricks before bell 1, and the selkie has 0 breaths saved.
+      Something rustles in the laundry.
+      It's *ailsa's turn. 2 tricks before bell 1, and the selkie has 0 breaths saved.
+      Something rustles in the laundry.
+      It's *bran's turn. 1 trick before bell 1, and the selkie has 0 breaths saved.
+      Something rustles in the laundry.
+      Bell 1 of 4 rings, and every bundle moves on a room.
+      (view)
+      > Your turn, with 3 breaths: sniff ROOM (1), unwrap A (2), or wait.
+      """
+    expect send("ann", "summon spirit") == "! A game is under way in that house.\n"
+
+    heard = opening + send("ann", "wait\nwait\nwait\nwait")
+    (game, some(story)) = heard.cut_text("The spirits win!") else panic("the tide hasn't turned")
+    expect game.count(rustle) == 16 and not game.contains("SEALSKIN") and not game.has('[')
+    expect not game.lines().any(line => line.starts_with("*ailsa") or line.starts_with("*bran"))
+    expect story.contains("\n*ailsa ") and story.contains("\n*bran ") and story.contains("SEALSKIN")
+  })
+}
+
+test "a spirit plays against the computer selkie, and then takes her part" with scenarios {
+  with_server(() => {
+    gather("croft", ["bob"])
+    expect send("bob", "summon selkie")
+      .starts_with("*ailsa comes in. House croft: the selkie is *ailsa. Spirits: bob.\n")
+    _ = send("bob", "start")
+    for bell in 1..=4 {
+      heard = send("bob", "pass\npass\npass\npass")
+      search = heard.cut_text("Bell {bell} of 4 rings").1 else panic("no bell rang")
+      expect search.count("It's *ailsa's turn") > 0
+      if search.contains("***") { break }
+      expect search.count("It's *ailsa's turn") == search.count("\nThe selkie ")
+      expect search.ends_with("carry A, or pass.\n")
+    }
+
+    expect send("bob", "selkie") == "House croft: the selkie is bob. Spirits: *ailsa.\n"
+    expect send("bob", "start").count(rustle) == 4
+  })
+}
+
+test "a computer spirit takes the turns of one who leaves, and goes with the last person"
+    with scenarios {
+  with_server(() => {
+    gather("croft", ["ann", "bob"])
+    _ = send("ann", "summon spirit\nstart")
+    _ = send("bob", "leave")
+    heard = receive("ann")
+    expect heard.starts_with("bob has left. House croft: the selkie is ann. Spirits: *ailsa.\nIt's")
+    expect heard.count(rustle) == 4 and heard.contains("> Your turn, with 3 breaths")
+
+    expect send("ann", "leave") == "You leave the house.\n"
+    expect send("ann", "join croft").contains("the selkie is ann. Spirits: none yet.")
+    expect send("ann", "look\nreplay")
+      == "! No game is under way.\n! The skin's journey is only told once a game is over.\n"
+  })
+}
+
+test "of those who summon or join for the last seat at once, one gets it" with scenarios {
+  with_server(() => {
+    gather("croft", ["p0", "p1", "c", "d"])
+    arrive("p2")
+    lines = ["summon spirit", "summon selkie", "join croft"]
+    replies = simulate(only: [], () => tasks.map_index(3, i => send("p{i}", lines[i])))
+    expect replies.count(reply => reply.contains("four spirits already")) == 2
+    expect receive("c").count("comes in") == 1
+  })
+}
+
 test "the house hears what's said, and only spirits hear a whisper" with scenarios {
   with_server(() => {
     gather("croft", ["bo", "cy", "sula"])
@@ -508,14 +611,18 @@ fn Mirror.answer(edit self, player: Name, line: Str) -> List<Message> {
     }
     _ if not @seated.has(player) => fail Refusal.not_in_house
     :leave => @drop(player) + [Message { to: player, text: "You leave the house." }]
-    :in_house(request) => @house.answer(player, request)
+    :in_house(request) => {
+      messages = @house.answer(player, request)
+      messages + @house.play_computers()
+    }
     :nothing | :help | :quit => panic("random_line has no such line")
   }
 }
 
 fn Mirror.drop(edit self, player: Name) -> List<Message> {
   if not @seated.swap_remove(player) { return [] }
-  messages = @house.leave(player)
+  var messages = @house.leave(player)
+  messages += @house.play_computers()
   if @seated.is_empty() { @house = House("croft") }
   messages
 }
@@ -541,6 +648,8 @@ fn random_line(edit rng: Rng) -> Text {
     "whisper psst",
     "start",
     "selkie",
+    "summon spirit",
+    "summon selkie",
     "join croft",
     "qiut",
   ]

@@ -1,7 +1,16 @@
 // The name of a player or a house. Everyone sees it, so it mustn't be able to pass for a message.
-pub type Name = Text where 1 <= it.size <= 20 and it.bytes.all(b => b is 'a'..='z' | '0'..='9')
+pub type Name = Text
+  where 1 <= it.size <= 20 and it.bytes.all(b => b is 'a'..='z' | '0'..='9' | '*')
+
+// A name that a person may choose. Only a computer player's has a star.
+pub type PlainName = Name where not it.has('*')
 
 pub const rule = "A name is one word of up to 20 letters (a to z) and digits."
 
-expect Name.of(each("ann", "r2d2", "a".repeat(20))) is not none
-expect Name.of(each("", "mary ann", "ann:", "a\rb", "a".repeat(21))) is none
+// In the order that a house hands them out.
+pub const computers: List<Name> = ["*ailsa", "*bran", "*cora", "*dougal"]
+
+pub fn is_computer(player: Str) -> Bool { player.has('*') }
+
+expect PlainName.of(each("ann", "r2d2", "a".repeat(20))) is not none
+expect PlainName.of(each("", "mary ann", "ann:", "a\rb", "a".repeat(21), "*ailsa", "a*")) is none

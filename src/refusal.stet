@@ -55,7 +55,7 @@ pub fn Refusal.explanation(self) -> Text {
     :already_in_house => "Leave this house first."
     :bad_name => name.rule
     :game_under_way => "A game is under way in that house."
-    :no_spirits => "It takes at least one spirit. Have a friend join this house."
+    :no_spirits => "It takes at least one spirit. Have a friend join, or type: summon spirit"
     :unknown_piece(word) =>
       "There is no \"{word}\" here. Name a piece by its first word, as in linen or kilt."
     :unknown_room => "Sniff where? The rooms are wash, dry and iron."

@@ -5,7 +5,7 @@ import shared_state
 import tasks
 import server/listener
 import ./command
-import ./name { Name }
+import ./name { Name, PlainName }
 import ./village { Shared }
 
 const max_line_size = 512
@@ -57,7 +57,7 @@ fn ask_name(edit connection: listener.Connection, edit allowance: Bucket) -> Gue
       if tasks.sleep(delay) is not :woke { fail listener.EndReason.draining }
     }
 
-    player = Name.of(line.utf8_lossy().trim().lower_ascii()) else {
+    player = PlainName.of(line.utf8_lossy().trim().lower_ascii()) else {
       connection.send("! {name.rule}\n")
       slips += 1
       continue

@@ -4,7 +4,7 @@ import tasks
 import ./command { Command }
 import ./help
 import ./house { House, Message }
-import ./name { Name }
+import ./name { Name, is_computer }
 import ./refusal { Refusal }
 
 // A player who falls further behind than this is disconnected. It holds a full burst of talk from
@@ -56,7 +56,9 @@ pub fn Village.obey(edit self, edit tx: Tx, player: Name, order: Command) {
       @tell(edit tx, player, "You leave the house.")
     }
     :in_house(request) => {
-      messages = @houses.at_to_edit(@house_of(player)).answer(player, request)
+      edit home = @houses.at_to_edit(@house_of(player))
+      var messages = home.answer(player, request)
+      messages += home.play_computers()
       @deliver(edit tx, messages)
     }
   }
@@ -66,7 +68,7 @@ fn Village.house_of(self, player: Name) -> Name {
   @players.at(player).house else fail Refusal.not_in_house
 }
 
-// A house stands for as long as anyone is in it.
+// A house stands for as long as a person is in it.
 fn Village.join(edit self, edit tx: Tx, player: Name, house_name: Name) {
   if @players.at(player).house is not none { fail Refusal.already_in_house }
   messages = @houses.get_or_insert(house_name, House(house_name)).join(player)
@@ -75,14 +77,18 @@ fn Village.join(edit self, edit tx: Tx, player: Name, house_name: Name) {
 }
 
 fn Village.leave(edit self, edit tx: Tx, player: Name, house_name: Name) {
-  messages = @houses.at_to_edit(house_name).leave(player)
-  if @houses.at(house_name).is_empty() { @houses.remove(house_name) }
+  edit home = @houses.at_to_edit(house_name)
+  var messages = home.leave(player)
+  messages += home.play_computers()
+  if not home.has_people() { @houses.remove(house_name) }
   @players.at_to_edit(player).house = none
   @deliver(edit tx, messages)
 }
 
 fn Village.deliver(edit self, edit tx: Tx, messages: [Message]) {
-  for message in messages { @tell(edit tx, message.to, message.text) }
+  for message in messages {
+    if not is_computer(message.to) { @tell(edit tx, message.to, message.text) }
+  }
 }
 
 // What a player's connection waits on to hear of new output.
