@@ -12,6 +12,7 @@ pub type Request =
   | who
   | be_selkie
   | summon(Part)
+  | dismiss(starred_name: Text)
   | start
   | look
   | replay
@@ -37,6 +38,8 @@ pub fn parse(bytes: [u8]) -> Command {
     ["summon", "spirit"] => :in_house(:summon(:spirit))
     ["summon", "selkie"] => :in_house(:summon(:selkie))
     ["summon", ..] => fail Refusal.usage("summon spirit, or summon selkie")
+    ["dismiss", player] => :in_house(:dismiss("*{player.trim_prefix("*")}"))
+    ["dismiss", ..] => fail Refusal.usage("dismiss NAME")
     ["start"] => :in_house(:start)
     ["look"] => :in_house(:look)
     ["replay"] => :in_house(:replay)

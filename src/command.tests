@@ -32,6 +32,8 @@ expect parse(each("summon", "summon kelpie", "summon spirit now")) fails :usage(
   "summon spirit, or summon selkie"
 )
 
+expect parse(each("dismiss bran", "DISMISS *Bran")) == :in_house(:dismiss("*bran"))
+expect parse(each("dismiss", "dismiss bran cora")) fails :usage("dismiss NAME")
 expect parse(each("look\rlook", "say a\tb", "unwrap \u{1b}[2J")) fails :unreadable
 expect parse([0xff]) fails :unreadable
 

@@ -108,6 +108,12 @@ pub fn House.leave(edit self, player: Name) -> List<Message> {
   notices + news(game, @members, game.history.size)
 }
 
+fn House.dismiss(edit self, starred_name: Str) -> List<Message> {
+  if @is_playing() { fail Refusal.game_under_way }
+  player = @members.first_where(member => is_computer(member) and member == starred_name)
+  @leave(player else fail Refusal.no_such_computer)
+}
+
 pub fn House.answer(edit self, player: Name, request: Request) -> List<Message> {
   claim if fails { self == old self }
 
@@ -123,6 +129,7 @@ pub fn House.answer(edit self, player: Name, request: Request) -> List<Message> 
     :who => [Message { to: player, text: @roll_call() }]
     :be_selkie => @make_selkie(player)
     :summon(part) => @summon(part)
+    :dismiss(starred_name) => @dismiss(starred_name)
     :start => @start()
     :look => [Message { to: player, text: narrator.look(@game else fail Refusal.no_game, player) }]
     :replay => [Message { to: player, text: @last_journey() }]

@@ -22,6 +22,14 @@ test "the selkie's part changes hands, and the rest keep their order" {
   expect house.members == ["ann", "bo", "di"]
 }
 
+test "a summoned selkie goes first, and her part passes on when she's dismissed" {
+  var house = house_of(["ann", "bo"])
+  for _ in 0..2 { _ = house.answer("bo", :summon(:selkie)) }
+  expect house.members == ["*bran", "*ailsa", "ann", "bo"]
+  _ = house.answer("ann", :dismiss("*bran"))
+  expect house.members == ["*ailsa", "ann", "bo"]
+}
+
 test "a replay is sent once, and is kept until the next game, whoever comes and goes" {
   var house = house_of(["sula", "bo", "cy"])
   _ = house.answer("bo", :start)

@@ -396,6 +396,41 @@ test "a computer spirit takes the turns of one who leaves, and goes with the las
   })
 }
 
+test "computer players fill seats, and take the first name that's free in their house"
+    with scenarios {
+  with_server(() => {
+    gather("croft", ["ailsa"])
+    gather("manse", ["neighbor"])
+    for player in ["bob", "cora"] { arrive(player) }
+    expect send("neighbor", "summon spirit").starts_with("*ailsa comes in.")
+    expect send("bob", "dismiss ailsa").starts_with("! You aren't in a house.")
+
+    for each in ["*ailsa", "*bran", "*cora", "*dougal"] {
+      expect send("ailsa", "summon spirit").starts_with("{each} comes in.")
+    }
+
+    full = "! That house has its selkie and four spirits already.\n"
+    expect send("ailsa", "summon spirit\nsummon selkie") == full.repeat(2)
+    expect send("bob", "join croft") == full
+
+    roll = "House croft: the selkie is ailsa. Spirits:"
+    expect send("ailsa", "dismiss BRAN") == "*bran has left. {roll} *ailsa, *cora, *dougal.\n"
+    expect send("ailsa", "dismiss ailsa") == "*ailsa has left. {roll} *cora, *dougal.\n"
+    expect send("ailsa", "dismiss ailsa\ndismiss **cora\ndismiss *\ndismiss {"x".repeat(30)}")
+      == "! No computer player in this house has that name.\n".repeat(4)
+    expect send("ailsa", "summon spirit").contains("{roll} *cora, *dougal, *ailsa.\n")
+    expect send("ailsa", "summon\nsummon kelpie")
+      == "! Put it like this: summon spirit, or summon selkie\n".repeat(2)
+    expect send("ailsa", "dismiss") == "! Put it like this: dismiss NAME\n"
+
+    _ = send("ailsa", "start")
+    expect send("ailsa", "summon spirit\ndismiss *cora")
+      == "! A game is under way in that house.\n".repeat(2)
+    expect send("neighbor", "who") == "House manse: the selkie is neighbor. Spirits: *ailsa.\n"
+    expect receive("cora") == ""
+  })
+}
+
 test "of those who summon or join for the last seat at once, one gets it" with scenarios {
   with_server(() => {
     gather("croft", ["p0", "p1", "c", "d"])
@@ -488,7 +523,7 @@ fn bring_bo_to(stage: Stage) {
 // Each kind of command but quit, and lines that aren't commands.
 const kinds_of_line: List<Text> = [
   "", "  \r", "\t", "qiut", "help", "join croft", "leave", "who", "selkie", "start", "look",
-  "replay", "pass", "wait", "say hi", "whisper psst",
+  "replay", "pass", "wait", "say hi", "whisper psst", "summon", "dismiss ailsa",
 ]
 
 test "whatever a player has sent, hanging up frees the name and seat in a second" with scenarios {
@@ -650,6 +685,7 @@ fn random_line(edit rng: Rng) -> Text {
     "selkie",
     "summon spirit",
     "summon selkie",
+    "dismiss ailsa",
     "join croft",
     "qiut",
   ]

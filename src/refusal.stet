@@ -25,6 +25,7 @@ pub type Refusal =
   | bad_name
   | game_under_way
   | no_spirits
+  | no_such_computer
   | unknown_piece(word: Text)
   | unknown_room
   | usage(example: Text)
@@ -56,6 +57,7 @@ pub fn Refusal.explanation(self) -> Text {
     :bad_name => name.rule
     :game_under_way => "A game is under way in that house."
     :no_spirits => "It takes at least one spirit. Have a friend join, or type: summon spirit"
+    :no_such_computer => "No computer player in this house has that name."
     :unknown_piece(word) =>
       "There is no \"{word}\" here. Name a piece by its first word, as in linen or kilt."
     :unknown_room => "Sniff where? The rooms are wash, dry and iron."
