@@ -17,7 +17,7 @@ pub const sniff_cost = 1
 pub const unwrap_cost = 2
 
 pub type Move = trick(Trick) | sniff(Room) | unwrap(Piece) | wait
-pub type Ending = skin_found | tide_turned | abandoned
+pub type Ending = skin_found | tide_turned
 pub type Phase = hiding(tricks_left: Int) | searching | over(Ending)
 
 // The deal and each bell show the selkie the outer bundles.
@@ -288,23 +288,38 @@ fn Game.unwrap(edit self, wrapper: Piece) {
   if @laundry.is_bare(:skin) { @phase = :over(:skin_found) }
 }
 
-// The other spirits share out the turns of one who leaves. If a whole side has gone, the game ends.
+// Whether the game would be left without a side if this player went.
+pub fn Game.needs_stand_in(self, player: Name) -> Bool {
+  not @is_over() and (player == @selkie or @spirits.all(spirit => spirit == player))
+}
+
+// The other spirits share out the turns of one who leaves.
 pub fn Game.withdraw(edit self, player: Name) {
+  proved require not @needs_stand_in(player)
   claim if old @phase is :over(_) {
     self == old self
-  } else if player == old @selkie or (old @spirits).all(spirit => spirit == player) {
-    self == Game { ..old self, phase: :over(:abandoned) }
   } else {
     self == Game { ..old self, spirits: (old @spirits).filter(spirit => spirit != player) }
   }
 
-  if @is_over() { return }
-  others = @spirits.filter(spirit => spirit != player)
-  if player == @selkie or others.is_empty() {
-    @phase = :over(:abandoned)
+  if not @is_over() { @spirits = @spirits.filter(spirit => spirit != player) }
+}
+
+pub fn Game.can_hand_over(self, player: Name, stand_in: Name) -> Bool {
+  @needs_stand_in(player) and stand_in != @selkie and not @spirits.has(stand_in)
+}
+
+pub fn Game.hand_over(edit self, player: Name, stand_in: Name) {
+  proved require @can_hand_over(player, stand_in)
+
+  // Nothing changes but who has the seat.
+  claim if player == old @selkie {
+    self == Game { ..old self, selkie: stand_in }
   } else {
-    @spirits = others
+    self == Game { ..old self, spirits: [stand_in] }
   }
+
+  if player == @selkie { @selkie = stand_in } else { @spirits = [stand_in] }
 }
 
 // Whatever the spirits do, a selkie with full lungs has breath enough for every layer.

@@ -63,12 +63,12 @@ test "a wrapper that's out of sight is refused alike, full or empty" {
   }
 }
 
-test "the game goes on until a whole side has left" {
+test "a stand-in is needed only when a whole side would be gone" {
   var game = sample_game(["a", "b"])
+  expect not game.needs_stand_in("a")
   game.withdraw("a")
   expect whose_turn(game) == "b" and game.phase == :hiding(4)
-  game.withdraw(each("b", "sula"))
-  expect game.phase == :over(:abandoned)
+  expect game.needs_stand_in(each("b", "sula"))
 }
 
 test "a bundle can't be carried round to where the selkie last saw it" {

@@ -27,7 +27,7 @@ pub type House { name: Name, members: List<Name> = [], game: Game? = none }
 
 pub fn House.new(name: Name) -> House { House { name } }
 
-pub fn House.has_people(self) -> Bool { @members.any(member => not is_computer(member)) }
+pub fn House.is_empty(self) -> Bool { @members.is_empty() }
 
 fn House.is_playing(self) -> Bool { @game is some(game) and not game.is_over() }
 
@@ -75,16 +75,65 @@ fn House.free_computer(self) -> Name {
     else panic("a person and the seat to be filled leave room for only three computer players")
 }
 
-spec fn without(game: Game, player: Name) -> Game {
-  var next = copy game
-  next.withdraw(player)
-  next
+// Just this player has gone, and the game has changed only as Game.withdraw says.
+spec fn is_without(now: House, was: House, player: Name) -> Bool {
+  if now.members != was.members.filter(member => member != player) { return false }
+  var game = was.game else return now.game is none
+  if game.needs_stand_in(player) { return false }
+  game.withdraw(player)
+  now.game == game
+}
+
+// A computer player has this player's seat, and the game has changed only as Game.hand_over says.
+spec fn has_stand_in(now: House, was: House, player: Name) -> Bool {
+  var game = was.game else return false
+  next = now.game else return false
+  stand_in = if player == game.selkie { next.selkie } else { next.spirits[0] }
+  if not game.can_hand_over(player, stand_in) { return false }
+  game.hand_over(player, stand_in)
+  next == game
+    and is_computer(stand_in)
+    and now.members == was.members.map(member => if member == player { stand_in } else { member })
 }
 
 pub fn House.leave(edit self, player: Name) -> List<Message> {
-  // Just this player leaves, and the game changes only as Game.withdraw says.
-  claim @members == (old @members).filter(member => member != player)
-  claim if old @game is some(game) { @game == without(game, player) } else { @game is none }
+  // The last person takes the game and the computer players with her.
+  claim if every member in old @members { member == player or is_computer(member) } {
+    @members.is_empty() and @game is none
+  } else if (old self).needs_stand_in(player) {
+    has_stand_in(self, old self, player)
+  } else {
+    is_without(self, old self, player)
+  }
+
+  if @members.all(member => member == player or is_computer(member)) {
+    self = House(@name)
+    return []
+  }
+
+  if @needs_stand_in(player) { @hand_over(player) } else { @unseat(player) }
+}
+
+fn House.needs_stand_in(self, player: Name) -> Bool {
+  @game is some(game) and game.needs_stand_in(player)
+}
+
+fn House.hand_over(edit self, player: Name) -> List<Message> {
+  proved require @needs_stand_in(player)
+  claim has_stand_in(self, old self, player)
+
+  stand_in = @free_computer()
+  var game = @game else never
+  game.hand_over(player, stand_in)
+  @members = @members.map(member => if member == player { stand_in } else { member })
+  @game = game
+  notices = @to_all("{player} has left. {@roll_call()}\n{stand_in} stands in for {player}.")
+  notices + news(game, @members, game.history.size)
+}
+
+fn House.unseat(edit self, player: Name) -> List<Message> {
+  proved require not @needs_stand_in(player)
+  claim is_without(self, old self, player)
 
   was_playing = @is_playing()
   spec seated = @members
@@ -101,7 +150,6 @@ pub fn House.leave(edit self, player: Name) -> List<Message> {
     every seat in 1..@members.size { @members[seat] != player and seated[1..].has(@members[seat]) }
   }
 
-  if not @has_people() { return [] }
   notices = @to_all("{player} has left. {@roll_call()}")
   if not was_playing { return notices }
   game = @game else return notices
@@ -111,7 +159,7 @@ pub fn House.leave(edit self, player: Name) -> List<Message> {
 fn House.dismiss(edit self, starred_name: Str) -> List<Message> {
   if @is_playing() { fail Refusal.game_under_way }
   player = @members.first_where(member => is_computer(member) and member == starred_name)
-  @leave(player else fail Refusal.no_such_computer)
+  @unseat(player else fail Refusal.no_such_computer)
 }
 
 pub fn House.answer(edit self, player: Name, request: Request) -> List<Message> {

@@ -7,6 +7,17 @@ fn house_of(players: [Name]) -> House {
   house
 }
 
+// Everyone passes or waits until the game is over. Returns what the last move was answered with.
+fn play_out(edit house: House) -> List<Message> {
+  var told = List<Message>()
+  while game_in(house).due() is some(player) {
+    move: Move = if game_in(house).phase is :searching { :wait } else { :trick(:pass) }
+    told = house.answer(player, :play(move))
+  }
+
+  told
+}
+
 test "nobody joins during a game, even where there's room" {
   players: List<Name> = ["sula", "bo", "cy", "di"]
   var house = house_of(players[..each(2..5)])
@@ -33,11 +44,12 @@ test "a summoned selkie goes first, and her part passes on when she's dismissed"
 test "a replay is sent once, and is kept until the next game, whoever comes and goes" {
   var house = house_of(["sula", "bo", "cy"])
   _ = house.answer("bo", :start)
-  farewells = house.leave("sula")
+  farewells = play_out(edit house)
   story = house.answer("bo", :replay)[0].text
   expect farewells.filter(message => message.text.ends_with(story)).map(message => message.to)
-    == ["bo", "cy"]
+    == ["sula", "bo", "cy"]
 
+  _ = house.leave("sula")
   expect house.leave("cy") == [
     Message { to: "bo", text: "cy has left. House croft: the selkie is bo. Spirits: none yet." },
   ]
@@ -57,6 +69,7 @@ test "the skin starts in each of the six bundles, in one house's games or in man
     _ = house.answer("bo", :start)
     laundry = game_in(house).laundry
     starts.add((laundry.room(:skin), laundry.layers(:skin)))
+    _ = play_out(edit house)
     _ = house.leave("bo")
   }
 

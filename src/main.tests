@@ -296,7 +296,7 @@ test "seats are fixed during a game, which outlasts a dropped spirit" with scena
     close("bo")
     expect receive("cy").contains("> Your turn")
     _ = send("sula", "quit")
-    expect receive("cy").contains("Nobody wins.")
+    expect receive("cy").contains("*ailsa stands in for sula.")
   })
 }
 
@@ -431,6 +431,98 @@ test "computer players fill seats, and take the first name that's free in their 
   })
 }
 
+test "a stand-in for the last spirit can't carry what he carried" (seed: u32) with scenarios {
+  // Each seed gives another deal, and other tricks.
+  scenarios.run(
+    () => with Random = FixedSeed { seed } { main() },
+    settings: ["--listen", "127.0.0.1:8090"],
+    () => {
+      gather("croft", ["ann", "bob"])
+      view = send("bob", "start")
+      room = Room.all.first_where(each => room_in(view, each).contains("SEALSKIN"))
+        else panic("no skin in view")
+      _ = send("bob", "carry {wrappers_of_skin(view)[0]}")
+      _ = receive("ann")
+      close("bob")
+      expect outline(receive("ann")) == """
+        bob has left. House croft: the selkie is ann. Spirits: *ailsa.
+        *ailsa stands in for bob.
+        It's *ailsa's turn. 3 tricks before bell 1, and the selkie has 0 breaths saved.
+        Something rustles in the laundry.
+        It's *ailsa's turn. 2 tricks before bell 1, and the selkie has 0 breaths saved.
+        Something rustles in the laundry.
+        It's *ailsa's turn. 1 trick before bell 1, and the selkie has 0 breaths saved.
+        Something rustles in the laundry.
+        Bell 1 of 4 rings, and every bundle moves on a room.
+        (view)
+        > Your turn, with 3 breaths: sniff ROOM (1), unwrap A (2), or wait.
+        """
+
+      arrive("bob")
+      expect send("bob", "join croft") == "! A game is under way in that house.\n"
+      story = send("ann", "wait\nwait\nwait\nwait").lines()
+      expect receive("bob") == ""
+      carry =
+        story.find_where(line => line.starts_with("bob carries")) else panic("bob has no credit")
+      expect story[carry - 2].starts_with("Washing day begins")
+      bell = story.find_where(line => line.starts_with("Bell 1")) else panic("no bell rang")
+      expect story[bell + 1].starts_with("  ~ {room.next().next().title}:")
+      expect send("bob", "join croft").contains("Spirits: *ailsa, bob.")
+    },
+  )
+}
+
+test "a stand-in for the selkie goes on with her search at once" with scenarios {
+  way_out = each("quit", "leave")
+  with_server(() => {
+    gather("croft", ["ann", "bob", "finn"])
+    _ = send("ann", "start")
+    for move in ["wait", "sniff dry"] {
+      for spirit in ["bob", "finn", "bob", "finn"] { _ = send(spirit, "pass") }
+      _ = send("ann", move)
+    }
+
+    _ = receive("bob")
+    _ = send("ann", way_out)
+    expect receive("bob").starts_with("""
+      ann has left. House croft: the selkie is *ailsa. Spirits: bob, finn.
+      *ailsa stands in for ann.
+      It's *ailsa's turn, with 5 breaths.
+      The selkie
+      """)
+    expect receive("finn").contains("*ailsa stands in for ann.")
+    for _ in 0..4 {
+      for spirit in ["bob", "finn"] { _ = send(spirit, "pass") }
+    }
+
+    expect send("bob", "replay").ends_with("to take her part. ---\n")
+    expect send("bob", "who") == "House croft: the selkie is *ailsa. Spirits: bob, finn.\n"
+  })
+}
+
+test "a spirit keeps his turn when the selkie quits" with scenarios {
+  with_server(() => {
+    gather("croft", ["ann", "bob", "finn"])
+    _ = send("bob", "start\npass")
+    _ = send("ann", "quit")
+    expect receive("bob").ends_with(
+      "for ann.\nIt's finn's turn. 3 tricks before bell 1, and the selkie has 0 breaths saved.\n"
+    )
+  })
+}
+
+test "people who quit at once each get a stand-in only if their side needs one" with scenarios {
+  stayer = each(0, 2)
+  with_server(() => {
+    gather("croft", ["p0", "p1", "p2"])
+    _ = send("p{stayer}", "start")
+    _ = simulate(only: [], () => tasks.map_index(2, i => send("p{(stayer + 1 + i) % 3}", "quit")))
+    heard = receive("p{stayer}")
+    expect heard.count("has left") == 2 and heard.count("stands in") == 1
+    expect heard.contains("> Your turn")
+  })
+}
+
 test "of those who summon or join for the last seat at once, one gets it" with scenarios {
   with_server(() => {
     gather("croft", ["p0", "p1", "c", "d"])
@@ -535,7 +627,9 @@ test "whatever a player has sent, hanging up frees the name and seat in a second
     close("bo")
     wait(1s)
     arrive("bo")
-    expect send("sula", "who").ends_with("Spirits: none yet.\n")
+    was_playing = stage is :playing or (stage is :seated and line == "start")
+    spirits = if was_playing { "*ailsa" } else { "none yet" }
+    expect send("sula", "who").ends_with("Spirits: {spirits}.\n")
   })
 }
 

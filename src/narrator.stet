@@ -147,5 +147,4 @@ fn status(game: Game, player: Name) -> Text {
 table describe_ending(ending: Ending) -> Str {
   :skin_found  => "*** She pulls on her skin and slips into the waves. The selkie wins! ***"
   :tide_turned => "*** The tide turns, and the seals go out without her. The spirits win! ***"
-  :abandoned   => "*** The washing is left half done. Nobody wins. ***"
 }

@@ -51,13 +51,12 @@ test "a replay follows the skin through a game" {
 test "a replay has each place that the skin was seen in, in order" (moves: List<Move>) {
   var game = sample_game(["bo"])
   var places: List<Text> = [whereabouts(game.laundry.spot(:skin))]
-  for move in moves {
+  for move in moves + List.filled(4, Move.wait) {
     if move is not :trick(_) { pass_until_bell(edit game) }
     play_all(edit game, [move]) catch _ {}  // Many random moves are refused.
     places.push(whereabouts(game.laundry.spot(:skin)))
   }
 
-  game.withdraw("sula")
   places.dedup()
   var told = journey(game).lines().filter(line => line.ends_with("SEALSKIN")).map(line => "{line}")
   for place in places {

@@ -150,6 +150,7 @@ pub fn asking_keeps_secret(
   proof_only(keeps_secret(a, b, told_a, told_b))
 }
 
+// This covers a stand-in's taking over too. When the last person leaves, nobody is told anything.
 pub fn leaving_keeps_secret(edit a: House, edit b: House, player: Name) -> ProofOnly<Bool>
     fails nothing {
   proved require look_alike(a, b)
@@ -157,7 +158,7 @@ pub fn leaving_keeps_secret(edit a: House, edit b: House, player: Name) -> Proof
 
   told_a = a.leave(player)
   told_b = b.leave(player)
-  if game_in(a).phase is :over(_) { return excused() }
+  if a.is_empty() { return proof_only(told_a.is_empty() and told_b.is_empty()) }
   prove look_alike(a, b)
   proof news_is_alike(game_in(a), game_in(b), game_in(a).history.size)
   proof_only(keeps_secret(a, b, told_a, told_b))

@@ -86,8 +86,8 @@ pub proof fn no_piece_is_carried_twice(game: Game, bundle: Piece) {
   tricks.outer_bundle_can_be_carried(game.laundry, bundle)
 }
 
-// A player makes a move, or with none, leaves.
-pub data Action { player: Name, move: Move? }
+// A player makes a move, or with none, leaves. The stand-in takes the seat if it's needed.
+pub data Action { player: Name, move: Move?, stand_in: Name }
 
 // Whatever anyone tries after the deal or a search, the next search finds every piece in a
 // different room.
@@ -111,7 +111,9 @@ pub fn laundry_keeps_moving(start: Game, actions: [Action]) -> Game {
       }
 
       game = next
-    } else {
+    } else if game.can_hand_over(action.player, action.stand_in) {
+      game.hand_over(action.player, action.stand_in)
+    } else if not game.needs_stand_in(action.player) {
       game.withdraw(action.player)
     }
 

@@ -80,7 +80,7 @@ fn Village.leave(edit self, edit tx: Tx, player: Name, house_name: Name) {
   edit home = @houses.at_to_edit(house_name)
   var messages = home.leave(player)
   messages += home.play_computers()
-  if not home.has_people() { @houses.remove(house_name) }
+  if home.is_empty() { @houses.remove(house_name) }
   @players.at_to_edit(player).house = none
   @deliver(edit tx, messages)
 }
