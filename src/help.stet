@@ -35,5 +35,14 @@ pub fn text() -> Text {
     ANYONE
       join HOUSE, leave, who, selkie (to take her part), start, look, replay,
       say TEXT, whisper TEXT (among spirits), help, quit
+
+    COMPUTER PLAYERS have a star in their names, move at once, and never cheat.
+    Each fills one of a house's five seats, and stays from game to game.
+    Between games, anyone in the house may type:
+      summon spirit  Seats one last in line
+      summon selkie  Seats one first, so the old selkie becomes the first spirit
+      dismiss NAME   Sends one away, as in: dismiss ailsa
+    If the selkie or the last spirit leaves a game, a computer player stands in.
+    When the last person leaves, the house and its computer players are gone.
     """
 }
