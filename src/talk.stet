@@ -18,6 +18,9 @@ const max_slips = 3
 // the others' outboxes.
 const pace = BucketLimit { n: 10, per: 1s, burst: 50 }
 
+// A line that sets computer players thinking takes longer than this, and others seldom do.
+const slow_line = 50us
+
 pub const options: listener.Options = listener.Options {
   shutdown_timeout: 4s,
   limits: tasks.Limits { cpu: :per_slice(10s), memory: 4 << 20 },
@@ -87,7 +90,16 @@ fn converse(edit connection: listener.Connection, edit allowance: Bucket, player
       if not tasks.may_wait() { fail listener.EndReason.draining }
     }
 
+    began = Clock.monotonic()
     obey(player, line)
+
+    // Without this rest, someone who types ahead would have the computer answer all her lines
+    // before other houses heard anything. Yielding isn't enough to give them a turn.
+    if Clock.monotonic() - began >= slow_line {
+      if not send_outbox(edit connection, player) { return }
+      connection.flush()
+      _ = tasks.sleep(1ms)  // The next read notices a shutdown.
+    }
   }
 }
 

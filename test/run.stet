@@ -1,5 +1,5 @@
-// Plays many full houses at once against the built server, over real sockets. PROGRAM is the
-// server's path, and PORT is a free port.
+// Plays many full houses at once against the built server, over real sockets: first of people, and
+// then of computer players. PROGRAM is the server's path, and PORT is a free port.
 import exec
 import net
 import settings
@@ -48,6 +48,37 @@ fn play_bell(edit clients: List<Client>, bell: Int) {
   clients[0].send("sniff wash\nsniff dry\nsniff iron")
 }
 
+// A hundred people, each alone in a house, who summon this part four times.
+fn summon_computers(port: net.Port, part: Str) -> List<Client> {
+  var clients = List<Client>()
+  for house in 0..100 {
+    var client = Client { socket: net.connect("127.0.0.1", port) }
+    client.send("{part}{house}\njoin {part}{house}" + "\nsummon {part}".repeat(4))
+    client.hear("*dougal comes in")
+    clients.push(client)
+  }
+
+  clients
+}
+
+fn all_hear_within_a_second(edit clients: List<Client>, wanted: Str) {
+  began = Clock.monotonic()
+  for edit client in clients { client.hear(wanted) }
+  took = Clock.monotonic() - began
+  if took >= 1s { panic("a house waited {took} to hear {wanted}") }
+}
+
+fn play_the_computer(port: net.Port) {
+  var spirits = summon_computers(port, "selkie")
+  for client in spirits { client.send("start\npass") }
+  all_hear_within_a_second(edit spirits, "\nThe selkie ")
+
+  // These type eight whole games ahead, which is as much as is read in one burst.
+  var selkies = summon_computers(port, "spirit")
+  for client in selkies { client.send("start\nwait\nwait\nwait\nwait\n".repeat(8)) }
+  for _ in 0..32 { all_hear_within_a_second(edit selkies, "> Your") }
+}
+
 fn main() {
   program = Env.get("PROGRAM") else panic("PROGRAM isn't set")
   port = settings.port("PORT") else panic("PORT isn't set")
@@ -76,6 +107,8 @@ fn main() {
     clients[0].hear("That line is too long.")
     clients[1].hear("has left")
   }
+
+  play_the_computer(port)
 
   // On Windows, :term is a kill.
   stopped = exec.stop(server, :term, 10s)
