@@ -2,8 +2,13 @@
 import ./computer_selkie
 import ./computer_spirit
 import ./game { Game, Move }
+import ./turns
 
 pub fn choose(game: Game, seed: Int) -> Move {
+  // The rules allow the move.
+  claim if game.due() is some(player) { turns.after(game, player, result) succeeds }
+  claim terminates
+
   if game.phase is :hiding(_) {
     :trick(computer_spirit.choose(game, seed))
   } else {

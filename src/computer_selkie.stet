@@ -75,6 +75,8 @@ fn best_plan(guesses: [Guess], breaths: Int) -> Plan {
   if left < unwrap_cost { return best }
   for room in rooms_in_doubt(guesses) {
     if_sea = best_dig(guesses.filter(guess => guess.is_smelled_in(room)), left)
+
+    // allow(deep-input): each call spends one of her eight breaths.
     if_not = best_plan(guesses.filter(guess => not guess.is_smelled_in(room)), left)
     odds = if_sea.odds + if_not.odds
     if odds > best.odds { best = Plan { first: :sniff(room), odds } }

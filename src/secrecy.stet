@@ -159,6 +159,7 @@ pub fn leaving_keeps_secret(edit a: House, edit b: House, player: Name) -> Proof
   told_a = a.leave(player)
   told_b = b.leave(player)
   if a.is_empty() { return proof_only(told_a.is_empty() and told_b.is_empty()) }
+  prove a.members == b.members
   prove look_alike(a, b)
   proof news_is_alike(game_in(a), game_in(b), game_in(a).history.size)
   proof_only(keeps_secret(a, b, told_a, told_b))

@@ -197,7 +197,7 @@ pub proof fn game_ends(game: Game, player: Name, move: Move) {
 }
 
 // Each bell allows four tricks, and a search of at most nine moves.
-spec fn most_moves_left(game: Game) -> Int {
+pub spec fn most_moves_left(game: Game) -> Int {
   match game.phase {
     :hiding(tricks_left) => tricks_left + 9 + 13 * (3 - game.bells)
     :searching => game.breaths + 1 + 13 * (4 - game.bells)

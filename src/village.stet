@@ -43,6 +43,8 @@ pub fn Village.depart(edit self, edit tx: Tx, player: Name) {
 }
 
 pub fn Village.obey(edit self, edit tx: Tx, player: Name, order: Command) {
+  claim after House.answer(_, _, _) returned _ { House.play_computers called }
+
   match order {
     :nothing => {}
     :help => @tell(edit tx, player, help.text())
@@ -77,6 +79,8 @@ fn Village.join(edit self, edit tx: Tx, player: Name, house_name: Name) {
 }
 
 fn Village.leave(edit self, edit tx: Tx, player: Name, house_name: Name) {
+  claim after House.leave(_, _) returned _ { House.play_computers called }
+
   edit home = @houses.at_to_edit(house_name)
   var messages = home.leave(player)
   messages += home.play_computers()
