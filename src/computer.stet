@@ -9,6 +9,9 @@ pub fn choose(game: Game, seed: Int) -> Move {
   claim if game.due() is some(player) { turns.after(game, player, result) succeeds }
   claim terminates
 
+  // The selkie goes by her knowledge and the seed alone.
+  claim if game.phase is :searching { result == computer_selkie.choose(game.knowledge(), seed) }
+
   if game.phase is :hiding(_) {
     :trick(computer_spirit.choose(game, seed))
   } else {

@@ -10,7 +10,7 @@ import ./replay
 import ./speech
 import ./turns
 
-part secrecy, proofs/house
+part secrecy, fair_play, proofs/house
 
 pub data Message { to: Name, text: Text }
 

@@ -81,6 +81,19 @@ pub fn tricks_keep_secret(
   proof_only(keeps_secret(a, b, told_a, told_b))
 }
 
+// A computer's move is told just as if it had been typed, so the proof above covers its tricks.
+pub fn computers_keep_secret(edit house: House, seed: Int) -> ProofOnly<Bool> fails nothing {
+  proved require house.is_computer_due()
+  claim result
+
+  var typed = copy house
+  player = game_in(house).due() else return proof_only(false)
+  move = computer.choose(game_in(house), seed)
+  told_if_typed = typed.answer(player, :play(move)) catch _ { return proof_only(false) }
+  told = house.play_computer(seed)
+  proof_only(told == told_if_typed and house == typed)
+}
+
 // A sniff tells her only whether she smells the sea, and an unwrapping only the new outer bundles.
 pub fn searching_keeps_secret(
   edit a: House,

@@ -47,3 +47,10 @@ proof fn news_is_alike(a: Game, b: Game, since: Size) {
   require a.events_for_selkie(since) == b.events_for_selkie(since)
   claim narrator.news(a, a.selkie, since) == narrator.news(b, a.selkie, since)
 }
+
+proof fn events_add_up(game: Game, player: Name, move: Move) {
+  claim if turns.after(game, player, move) returns next {
+    next.events_for_selkie(0)
+      == game.events_for_selkie(0) + next.events_for_selkie(game.history.size)
+  }
+}
