@@ -133,3 +133,60 @@ test "computers move in turn, and are told and replayed just as if people had ty
     _ = house.answer("ann", :play(if house.members[0] == "ann" { :wait } else { :trick(:pass) }))
   }
 }
+
+type Person = ann | bo | cy | di
+
+type Step = join(Person) | leave(Person) | summon(Part) | dismiss(which: u8) | start | move
+
+// The seats as the owner's words give them, after a step that's made in or out of a game.
+fn reseat(edit seats: List<Text>, step: Step, is_playing: Bool) {
+  names: List<Text> = ["*ailsa", "*bran", "*cora", "*dougal"]
+  free = names.filter(each => not seats.has(each))
+  has_room = not is_playing and seats.size < 5
+  match step {
+    :join(person) => if has_room { seats.push(person.name) }
+    :summon(part) => if has_room {
+      seats.insert(if part is :selkie { 0 } else { seats.size }, free[0])
+    }
+    :dismiss(which) => if not is_playing { seats.retain(each => each != names[which % 4]) }
+    :leave(person) => {
+      seat = seats.find(person.name) else return
+      if is_playing and (seat == 0 or seats.size == 2) {
+        seats[seat] = free.first() else ""
+      } else {
+        seats.remove(seat)
+      }
+
+      if not Person.all.any(each => seats.has(each.name)) { seats.clear() }
+    }
+    :start | :move => {}
+  }
+}
+
+test "whoever comes and goes, the seats are right and no game waits on a computer" (
+  steps: List<Step>,
+) {
+  var house = house_of(["ann", "bo"]), seats: List<Text> = ["ann", "bo"]
+  for step in steps {
+    asker = house.members.first_where(member => not is_computer(member))
+    if step is :join(person) and seats.has(person.name) { continue }
+    if asker is none and step is not :join(_) { continue }
+
+    reseat(edit seats, step, house.is_playing())
+    player: Name = house.game?.due() else asker else "ann"
+    _ = match step {
+      :join(person) => house.join(Name(person.name))
+      :leave(person) => house.leave(Name(person.name))
+      :summon(part) => house.answer(player, :summon(part))
+      :dismiss(which) => house.answer(player, :dismiss(name.computers[which % 4]))
+      :start => house.answer(player, :start)
+      :move => house.answer(player, :play(if player == seats[0] { :wait } else { :trick(:pass) }))
+    } catch _ {
+      []
+    }  // The seats show whether it should have been refused.
+
+    _ = house.play_computers()
+    expect house.members.join(" ") == seats.join(" ")
+    expect not (house.game?.due() else "").starts_with("*")
+  }
+}
