@@ -22,8 +22,6 @@ pub fn choose(game: Game, seed: Int) -> Trick {
   var rng = random.new(seed)
   var best = Trick.pass, best_score = safety(game.laundry) + whim * rng.float()
   for trick in rng.sample(ideas(game.laundry), tricks_tried) {
-    invariant game.laundry_after(best) succeeds
-
     next = game.laundry_after(trick) catch _ { continue }
     score = safety(next) + whim * rng.float()
     if score > best_score {

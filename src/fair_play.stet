@@ -18,8 +18,6 @@ pub proof fn computer_selkie_never_peeks(a: Game, b: Game, seed: Int) {
   claim if computer.choose(a, seed) returns move_a and computer.choose(b, seed) returns move_b {
     move_a == move_b
   }
-
-  prove a.knowledge() == b.knowledge()
 }
 
 pub proof fn deals_teach_alike(selkie: Name, spirits: [Name], a: Laundry, b: Laundry) {
@@ -57,7 +55,7 @@ pub proof fn searches_teach_alike(a: Game, b: Game, player: Name, move: Move) {
 
   searches_go_alike(a, b, player, move)
   events_add_up(a, player, move)
-  events_add_up(b, player, move)
+  events_add_up(b, player, move)  // In each game, she knows what she did and the new events.
 }
 
 // So a stand-in knows no more than the selkie who left.

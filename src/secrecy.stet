@@ -76,7 +76,7 @@ pub fn tricks_keep_secret(
   prove game_in(a).phase is :hiding(_) | :searching
   proof tricks_sound_alike(before_a, before_b, player, trick_a, trick_b)
   prove games_look_alike(game_in(a), game_in(b))
-  prove look_alike(a, b)
+  prove look_alike(a, b)  // A trick changes no seat.
   proof news_is_alike(game_in(a), game_in(b), before_a.history.size)
   proof_only(keeps_secret(a, b, told_a, told_b))
 }
