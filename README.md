@@ -1,13 +1,13 @@
 # The Selkie's Washing Day
 
-A hidden-movement game for two to five players, served over TCP. A selkie searches a laundry for her sealskin before the tide turns, while one to four house spirits fold it inside sheets, sacks and baskets. Afterward, the server replays the skin's journey.
+A hidden-movement game for two to five players, served over TCP. The computer can take any seat but one. A selkie searches a laundry for her sealskin before the tide turns, while one to four house spirits fold it inside sheets, sacks and baskets. Afterward, the server replays the skin's journey.
 
 ## Running it
 
     stet build
     tmp/main --listen 127.0.0.1:7777
 
-Each player connects with any line-by-line client, such as `nc 127.0.0.1 7777`. Give a name, agree with your friends on a house name that others won't guess, type `join` and that name, and then `start` once everyone is in. `help` has the rules. Many houses can play at once. Nothing is saved, and there are no passwords or encryption.
+Each player connects with any line-by-line client, such as `nc 127.0.0.1 7777`. Give a name, agree with your friends on a house name that others won't guess, type `join` and that name, and then `start` once everyone is in. To play alone, type `summon spirit` or `summon selkie` first. `help` has the rules. Many houses can play at once. Nothing is saved, and there are no passwords or encryption.
 
 ## The game
 
@@ -34,6 +34,42 @@ Spirits see everything and can reach to any depth. They can't leave the skin bar
 No piece is carried twice between one bell (or the deal) and the next. A carry counts for every piece in the bundle, wrappers included, and is refused if any of them has already been carried, however it has been repacked since. The refusal names such a piece, costs nothing, and goes to that spirit alone. A spirit's view marks those bundles `(can't be carried)`. Carried pieces can still be packed, unpacked and swapped, and the bell still moves them.
 
 There are also `look`, `who`, `say`, `whisper` (among spirits), `selkie` (to take her part), `replay`, `leave` and `quit`. In speech, a run of spaces becomes one, and the words are sent in lines of at most 72 bytes that each begin with the speaker's name.
+
+## Computer players
+
+| Between games, anyone in a house types | What happens |
+|-|-|
+| `summon spirit` | Seats a computer player last in line |
+| `summon selkie` | Seats one first, so the old selkie becomes the first spirit |
+| `dismiss ailsa` | Sends one away, as if it had left. The star and the case don't matter |
+
+A computer player takes the first of `*ailsa`, `*bran`, `*cora` and `*dougal` that's free in its house. It fills one of the five seats, plays whichever part that seat has, and stays from game to game. It moves as soon as it's due, keeps every rule, varies its play by chance, and never speaks. A computer spirit sees everything, and a computer selkie knows only what a person in her seat would have been told.
+
+If the selkie or the last spirit leaves during a game, a computer player stands in, and the game goes on from exactly where it was. It stays until it's dismissed. If any other spirit leaves, the rest take those turns. When the last person leaves, the house is gone, with its game and its computer players.
+
+These are the measured rates of winning, over 1,000 deals each. The opponents are in src/computer_selkie.tests and src/computer_spirit.tests.
+
+| The computer selkie, against a spirit who | Wins | The least allowed |
+|-|-:|-:|
+| Always passes | 100% | 80% |
+| Draws each trick evenly from all that are allowed | 98.7% | 60% |
+| Buries the skin as deep as each trick can | 69.5% | 40% |
+| Buries it under three layers, and then passes | 95.8% | |
+| Buries a decoy | 99.6% | |
+| Keeps swapping the skin with things of its weight | 100% | |
+| Carries the skin whenever he can | 100% | |
+
+| A computer spirit, against a selkie who | Wins | The least allowed |
+|-|-:|-:|
+| Never sniffs, and unwraps any likely bundle | 95.0% | 50% |
+| Digs in the heaviest bundle at bells 3 and 4 | 71.7% | 50% |
+| Sniffs and then digs at bells 2 and 4 | 94.8% | 50% |
+| Digs in the lightest likely bundle | 76.8% | |
+| Digs in bundles of 11 or 12 lb | 68.5% | |
+| Digs in the bundle that holds most | 70.4% | |
+| Digs in the wash house | 80.4% | |
+
+When the two play each other, the selkie wins 45.8%.
 
 ## Limits to know of
 - This is a game among friends. Nothing stops one person from taking two seats under two names, and a selkie who also sits as a spirit sees everything.
@@ -62,16 +98,23 @@ The proofs are about calls that return. They don't rule out a panic.
 - A sniff costs one breath and an unwrapping two. Her search lasts until she wins, waits or has none left.
 - She has won exactly when her skin is bare. Otherwise the tide turns when her fourth search ends, and no sooner. No game has more than 52 moves.
 - The skin is never under more than four layers, and a selkie with eight breaths who knows where it is can dig it out in one turn.
-- A spirit who leaves is taken out of the line, and nothing else in the game changes. If a whole side has left, nobody wins.
+- While a person remains, a computer player takes the seat of a selkie or a last spirit who leaves a game, and any other spirit is taken out of the line. Nothing else in the game changes. When the last person leaves, the house has no players and no game.
 - Nothing but a move, a player's leaving or a new deal changes a house's game.
 - The history has each move and bell, with where it left the skin, and is only ever added to.
 
 **The secret** (src/secrecy.stet, src/house.stet)
-- Until the game is over, what a house has to say to its selkie depends on nothing that's hidden, except for the outer bundles at the deal and in her searches, and whether each sniff finds the sea. That covers the deal, tricks, her moves and their refusals, every other request, and a player's leaving. What has been carried counts as hidden.
+- Until the game is over, what a house has to say to its selkie depends on nothing that's hidden, except for the outer bundles at the deal and in her searches, and whether each sniff finds the sea. That covers the deal, tricks, her moves and their refusals, every other request, a player's leaving and a stand-in's taking over. It covers each trick of a computer spirit too. What has been carried counts as hidden.
 - No whisper is addressed to her during a game, nobody joins then, and the replay is never made before it's over.
 - Each game is dealt from a fresh random seed, out of at least 2^62.
 
 These stop at the messages that a house returns. They say nothing of timing, or of what a spirit chooses to `say`.
+
+**Computer players** (src/computer.stet, src/fair_play.stet, src/house.stet, src/village.stet)
+- The computer selkie never peeks. In two games that have shown her seat the same outer bundles and the same sniffs, she makes the same move from the same seed, wherever the skin is and whatever the spirits did or said. A stand-in knows no more than the selkie who left.
+- Each computer move has a fresh random seed of its own, out of at least 2^62.
+- No move that a computer player makes is refused. That's because it checks each move before it makes it, and the checks are proved to be enough.
+- Each of its moves changes the house, and is told, exactly as if it had been typed from that seat.
+- After each request in a house and each leaving, computer players move until a person is due or the game is over. They never move for a person.
 
 **Speech** (src/speech.stet)
 - Each line that speech is broken into begins with the speaker's name, has at most 72 bytes, and has no line feed inside it.
@@ -82,7 +125,12 @@ These stop at the messages that a house returns. They say nothing of timing, or 
 - That the skin is as likely to start in one bundle as in another, and that the layout gives no hint of which.
 - That each trick does what it says, and is refused only when it should be. Random sequences are compared with a separate model.
 - Reading commands, and putting views, sniffs, unwrappings and the replay into true words. Views, their marks and replays are compared with the game all through random games.
+- How well computer players do, that they vary their play, and that their thinking doesn't panic. That the computer selkie never rules out the skin's true place, and that the bundles she remembers are those that a person's screen showed.
+- `summon`, `dismiss`, which name a computer player takes, and the notices of who comes, goes and stands in.
+- That nobody waits a second for the computer. test/run.stet has a hundred houses play it at once. With all of them playing flat out, the longest measured wait for a next reply was 0.15 s.
 - Names, houses between games, limits on lines and their pace, dropped connections, shutdowns and players who act at once. test/run.stet plays 80 full houses against the built server.
 
 ## What's checked at run time
 At the start of every game, that the deal hides the skin and keeps to the weight limit, and that the selkie isn't also one of the one to four spirits. The deal is tested too.
+
+At every computer move, that the rules allow it. A spirit considers only tricks that pass that check. The selkie would wait if hers didn't, which has never happened in a test. When a computer player is seated, that one of the four names is free.
