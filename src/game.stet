@@ -290,6 +290,9 @@ fn Game.unwrap(edit self, wrapper: Piece) {
 
 // Whether the game would be left without a side if this player went.
 pub fn Game.needs_stand_in(self, player: Name) -> Bool {
+  spec is_last_spirit = every spirit in @spirits { spirit == player }
+  claim result == (@phase is not :over(_) and (player == @selkie or is_last_spirit))
+
   not @is_over() and (player == @selkie or @spirits.all(spirit => spirit == player))
 }
 
