@@ -1,7 +1,7 @@
 # Notes
 
 ## Open questions
-None.
+- Should the selkie be told the old weight of a piece that was wrapped up at the time? The ticket for `(was N lb)` asks for a mark on every bundle whose weight has changed. But she never saw such a piece's weight, and rule 5 keeps it from her: `meal sack 3 lb (was 8 lb)` would tell her what had been inside another bundle. So rule 5 stands, and that piece has no mark. To mark it, rule 5 would have to be loosened.
 
 ## Rules that must always hold
 1. A bundle weighs exactly as much as its wrapper and everything inside.
@@ -17,6 +17,8 @@ None.
 11. No game ever waits on a computer player. Its move is always one that the rules allow, and play always comes back to a person, or the game ends.
 12. A person who plays the selkie is told no more of computer spirits' tricks than of people's, and no more when a stand-in takes over.
 13. A stand-in goes on from exactly where the game was, and no person's name has a star.
+14. A `(was N lb)` mark is never false. The piece weighed N lb at the end of the selkie's previous search, or at the deal for the first, and weighs something else in her list.
+15. Marks cost no breath, and change nobody's moves or turns.
 
 ## Other rules that a player would notice
 - A name, of a person or a house, is up to 20 letters and digits, in any case. A client that answers the first question with anything else is given the rule and asked again, and is disconnected at the third such answer. A taken name isn't one of the three. A client that's silent for a minute before it has a name is disconnected too. After that, silence is fine.
@@ -26,6 +28,7 @@ None.
 - A computer selkie who stands in knows what her seat was shown earlier in that game. Computer players take no notice of speech, and remember nothing of earlier games.
 - Each room starts with two bundles that could hold the skin, and an empty wrapper. The selkie sees them before the first trick.
 - During the spirits' turns, the selkie's `look` shows what she last saw. It still does once the game is over, when anyone else's shows everything.
+- Her list marks each bundle that was an outer bundle at the end of her previous search (or at the deal), and weighs something else now, even if it has been wrapped and unwrapped since. A piece that was wrapped up then has no mark in that list, even once the game is over.
 - A refused move costs nothing, and nobody else hears of it. A trick that changes nothing is refused, as is unwrapping an empty wrapper.
 - A refused carry names the outermost of the bundle's carried pieces.
 - A wrapper that she takes off stays in its room, and the spirits can use it again.
