@@ -40,6 +40,7 @@ pub type Game {
   pub readonly spirits: List<Name>,  // in the order of their coming turns
   pub readonly laundry: Laundry,
   pub readonly seen: List<Bundle>,  // what the selkie saw when she was last in the laundry
+  pub readonly seen_earlier: List<Bundle> = [],  // what `seen` was until the last bell rang
   pub readonly history: List<Entry>,
   pub readonly phase: Phase = :hiding(tricks_per_bell),
   pub readonly bells: Int = 0,  // how many have rung
@@ -238,6 +239,7 @@ fn Game.ring_bell(edit self) {
   @bells += 1
   @breaths = min(@breaths + breaths_per_bell, max_breaths)
   @phase = :searching
+  @seen_earlier = @seen
   @seen = @laundry.outer_bundles()
   @history.push(entry(:bell_rang(@bells, @seen), @laundry))
 }

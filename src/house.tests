@@ -1,5 +1,7 @@
+import ./command
 import ./game { Event }
-import ./piece { Room }
+import ./laundry { Spot }
+import ./piece { Piece, Room }
 
 fn house_of(players: [Name]) -> House {
   var house = House("croft")
@@ -189,4 +191,129 @@ test "whoever comes and goes, the seats are right and no game waits on a compute
     expect house.members.join(" ") == seats.join(" ")
     expect not (house.game?.due() else "").starts_with("*")
   }
+}
+
+// Each list goes from the outside in.
+const known_deal: List<(Room, List<Piece>)> = [
+  (:wash, [:cotton, :meal, :blanket]),
+  (:wash, [:peat]),
+  (:wash, [:willow, :coat]),
+  (:wash, [:willow, :shawl]),
+  (:dry, [:striped, :cloak]),
+  (:dry, [:striped, :jersey]),
+  (:dry, [:patched, :flannel, :quilt]),
+  (:dry, [:hazel]),
+  (:iron, [:linen, :kilt]),
+  (:iron, [:linen, :apron]),
+  (:iron, [:tartan, :flour, :skin]),
+  (:iron, [:reed]),
+]
+
+// Ann is the selkie, and bob the only spirit.
+fn house_at_known_deal() -> House {
+  var laundry = Laundry()
+  for (room, pieces) in known_deal {
+    for depth, piece in pieces { laundry.put(piece, Spot { room, wrappers: pieces[..depth] }) }
+  }
+
+  House { ..house_of(["ann", "bob"]), game: Game("ann", ["bob"], laundry) }
+}
+
+// The player types each line. Returns what ann is told of the last.
+fn ann_hears(edit house: House, player: Name, lines: [Str]) -> Text {
+  var told = List<Message>()
+  for line in lines {
+    :in_house(request) = command.parse(line) else panic("{line} isn't a request to a house")
+    told = house.answer(player, request)
+  }
+
+  told.filter(message => message.to == "ann").map(message => message.text).join("\n")
+}
+
+// The laundry in ann's look, without whose turn it is.
+fn anns_list(edit house: House) -> Text {
+  ann_hears(edit house, "ann", ["look"]).lines().filter(line => line.starts_with("  ")).join("\n")
+}
+
+// Each line that has a mark, after the first word of its room.
+fn marks(text: Str) -> List<Text> {
+  var found = List<Text>(), room = ""
+  for line in text.lines() {
+    if line.contains("(a sniff") { room = line.trim().cut(' ').0 }
+    if line.contains("(was") { found.push("{room}: {line.trim_start()}") }
+  }
+
+  found
+}
+
+test "changed weights are marked at a bell, through a search, and afresh at the next bell" {
+  var house = house_at_known_deal()
+  at_deal = anns_list(edit house)
+  expect marks(at_deal) == []
+  _ = ann_hears(edit house, "bob", ["pack shawl in peat"])
+  expect anns_list(edit house) == at_deal
+
+  bell = ann_hears(edit house, "bob", ["carry hazel", "pass", "pass"])
+  expect marks(bell).size == 2 and bell.contains("""
+      DRYING GREEN (a sniff gets through 3 layers)
+        cotton sheet   10 lb
+        peat sack       5 lb (was 3 lb)
+        willow basket   9 lb (was 11 lb)
+      IRONING ROOM
+    """)
+  expect not house.answer("bob", :look)[0].text.contains("(was")
+
+  _ = ann_hears(edit house, "ann", ["unwrap willow"])
+  searched = anns_list(edit house)
+  expect marks(searched)
+    == ["DRYING: peat sack       5 lb (was 3 lb)", "DRYING: willow basket   4 lb (was 11 lb)"]
+  expect searched.contains("coat            5 lb\n")
+  _ = ann_hears(edit house, "ann", ["wait"])
+  _ = ann_hears(edit house, "bob", ["pack coat in willow"])
+  expect anns_list(edit house) == searched
+
+  next_bell = ann_hears(edit house, "bob", ["pass", "pass", "pass"])
+  expect marks(next_bell) == ["IRONING: willow basket   9 lb (was 4 lb)"]
+  expect next_bell.contains("peat sack       5 lb\n")
+}
+
+test "unwrapping can take a mark off a wrapper, and show one on what it held" {
+  var house = house_at_known_deal()
+  bell = ann_hears(edit house, "bob", ["pack linen in reed", "unpack apron", "pass", "pass"])
+  expect marks(bell) == ["WASH: reed basket    11 lb (was 4 lb)"]
+  expect ann_hears(edit house, "ann", ["unwrap reed"])
+    .starts_with("The selkie unwraps the reed basket: linen sheet (7 lb).\n")
+  expect marks(anns_list(edit house)) == ["WASH: linen sheet     7 lb (was 8 lb)"]
+}
+
+test "a bundle that weighs what it did has no mark, whatever happened to it" {
+  var house = house_at_known_deal()
+  bell = ann_hears(edit house, "bob", [
+    "swap skin with kilt",
+    "pack shawl in peat",
+    "pack shawl in willow",
+    "carry striped",
+  ])
+  expect bell.contains("Bell 1") and marks(bell) == []
+}
+
+test "marks outlast the game, but aren't in its replay or the next game" {
+  var house = house_at_known_deal()
+  _ = ann_hears(edit house, "bob", ["swap skin with kilt", "pass", "pass", "pass"])
+  ending = ann_hears(edit house, "ann", ["unwrap linen"])
+  expect ending.contains("The selkie wins!") and ending.contains("The skin's journey")
+  expect marks(ending) == []
+  expect marks(anns_list(edit house)) == ["WASH: linen sheet     2 lb (was 8 lb)"]
+  opening = ann_hears(edit house, "ann", ["start"])
+  expect opening.contains("WASH HOUSE") and marks(opening) == []
+}
+
+test "a piece that was wrapped up at the deal has no mark, at the bell or when she unwraps it" {
+  var house = house_at_known_deal()
+  bell = ann_hears(edit house, "bob", ["unpack meal", "unpack blanket", "unpack quilt", "pass"])
+  _ = ann_hears(edit house, "ann", ["unwrap patched"])
+  expect marks(bell)
+    == ["DRYING: cotton sheet    2 lb (was 10 lb)", "IRONING: patched sheet   4 lb (was 9 lb)"]
+  expect marks(anns_list(edit house))
+    == ["DRYING: cotton sheet    2 lb (was 10 lb)", "IRONING: patched sheet   2 lb (was 9 lb)"]
 }

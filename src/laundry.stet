@@ -17,6 +17,12 @@ pub fn Bundle.most_layers(self) -> Int {
   if @outside.is_wrapper() and spare >= 0 { 1 + spare / Piece.linen.weight } else { 0 }
 }
 
+// What this bundle weighed in an earlier list, if it was in that list and weighed something else.
+pub fn Bundle.former_weight(self, earlier: [Bundle]) -> Int? {
+  was = try earlier.first_where(bundle => bundle.outside == @outside)
+  if was.weight != @weight { was.weight } else { none }
+}
+
 pub type Laundry { spots: List<Spot> }
   // Each piece is at exactly one spot.
   claim @spots.size == Piece.all.size

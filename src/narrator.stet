@@ -77,24 +77,32 @@ fn label(piece: Piece) -> Text {
 }
 
 fn view(game: Game, player: Name) -> Text {
-  claim if player == game.selkie { result == selkie_view(game.seen) }
+  claim if player == game.selkie { result == selkie_view(game.seen, game.seen_earlier) }
 
   if player == game.selkie {
-    selkie_view(game.seen)
+    selkie_view(game.seen, game.seen_earlier)
   } else {
     spirit_view(game.laundry, bundle => game.carried_piece_in(bundle) is none)
   }
 }
 
-// This is given only the outsides of bundles, so it has no secret to let slip.
-fn selkie_view(bundles: [Bundle]) -> Text { list_rooms(bundles, room => sniff_note(room), _ => "") }
+// This is given only the outsides of bundles, so it has no secret to let slip. That's why a piece
+// that was wrapped up at the time of the earlier list has no mark: she never saw its weight.
+fn selkie_view(bundles: [Bundle], earlier: [Bundle]) -> Text {
+  list_rooms(bundles, room => sniff_note(room), bundle => weight_mark(bundle, earlier))
+}
+
+fn weight_mark(bundle: Bundle, earlier: [Bundle]) -> Text {
+  if bundle.former_weight(earlier) is some(weight) { " (was {weight} lb)" } else { "" }
+}
 
 // The laundry moves on before the selkie's turn, so it's the next room that matters to a spirit.
 fn spirit_view(laundry: Laundry, can_carry: fn(Piece) -> Bool) -> Text {
   list_rooms(
     laundry.outer_bundles(),
     room => "next the {room.next().title}, where {sniff_note(room.next())}",
-    bundle => insides(laundry, bundle) + if can_carry(bundle) { "" } else { " (can't be carried)" },
+    bundle => insides(laundry, bundle.outside)
+      + if can_carry(bundle.outside) { "" } else { " (can't be carried)" },
   )
 }
 
@@ -111,7 +119,7 @@ fn insides(laundry: Laundry, wrapper: Piece) -> Text {
   " [{parts.join(", ")}]"
 }
 
-fn list_rooms(bundles: [Bundle], note: fn(Room) -> Text, detail: fn(Piece) -> Text) -> Text {
+fn list_rooms(bundles: [Bundle], note: fn(Room) -> Text, detail: fn(Bundle) -> Text) -> Text {
   var lines = List<Text>()
   for room in Room.all {
     lines.push("  {room.title.upper_ascii()} ({note(room)})")
@@ -119,7 +127,7 @@ fn list_rooms(bundles: [Bundle], note: fn(Room) -> Text, detail: fn(Piece) -> Te
     if here.is_empty() { lines.push("    nothing") }
     for bundle in here {
       weight = "{bundle.weight}".pad_start(2)
-      lines.push("    {bundle.outside.title.pad_end(14)} {weight} lb{detail(bundle.outside)}")
+      lines.push("    {bundle.outside.title.pad_end(14)} {weight} lb{detail(bundle)}")
     }
   }
 

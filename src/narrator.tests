@@ -123,7 +123,7 @@ test "a spirit sees to any depth, and how well the next room smells" {
     """
 }
 
-// Reads each piece that a view shows, with the room that it's listed under and its weight.
+// Reads each piece that a view shows, with the room that it's listed under and its weight now.
 fn read_view(text: Str) -> List<(Piece, Room, Int)> {
   var shown = List<(Piece, Room, Int)>(), room = Room.wash, piece = Piece.skin
   for line in text.lines() {
@@ -132,7 +132,8 @@ fn read_view(text: Str) -> List<(Piece, Room, Int)> {
       continue
     }
 
-    for word in line.replace("SEALSKIN", "skin")
+    for word in line.cut_text(" (was ").0
+        .replace("SEALSKIN", "skin")
         .words()
         .map(each => each.trim_chars(ascii_set("[],"))) {
       if Piece.from_name(word) is some(named) { piece = named }
@@ -176,12 +177,60 @@ test "a spirit's view marks just the bundles whose carry would be refused" (seed
   }
 }
 
+// The marked lines that the selkie should see, worked out from the whole laundry at two moments.
+fn marked_lines(then: Laundry, now: Laundry) -> List<Text> {
+  var lines = List<Text>()
+  for piece in Piece.all.sorted_by(each => Int(now.room(each))) {
+    if now.is_bare(piece) and then.is_bare(piece) and now.weight(piece) != then.weight(piece) {
+      weight = "{now.weight(piece)}".pad_start(2)
+      lines.push("    {piece.title.pad_end(14)} {weight} lb (was {then.weight(piece)} lb)")
+    }
+  }
+
+  lines
+}
+
+test "all through a game, the selkie's marks compare her list with her previous search" (
+  seed: Int,
+) {
+  var rng = random.new(seed), game = sample_game(["bo"])
+  var before_tricks = copy game.laundry, expected = List<Text>()
+  while not game.is_over() {
+    was_searching = game.phase is :searching
+    game.play(whose_turn(game), random_move(edit rng, game)) catch _ {}  // Many are refused.
+    is_searching = game.phase is :searching
+    if was_searching or is_searching { expected = marked_lines(before_tricks, game.laundry) }
+    if was_searching and not is_searching { before_tricks = game.laundry }
+
+    marked = look(game, "sula").lines().filter(line => line.contains("(was"))
+    expect marked.join("\n") == expected.join("\n")
+    expect not look(game, "bo").contains("(was")
+  }
+}
+
+// In both games she sees the same outer bundles throughout. Only what the linen sheet held differs.
+test "no mark tells the selkie the weight of a piece that was wrapped up" {
+  var heard = List<Text>()
+  for wrapper in [Piece.linen, :willow] {
+    var game = sample_game(["bo"])
+    game.play("bo", :trick(:pack(:apron, wrapper)))
+    pass_until_bell(edit game)
+    play_all(edit game, [:wait, :trick(:unpack(:apron)), :trick(:unpack(:linen))])
+    pass_until_bell(edit game)
+    heard.push(news(game, "sula", 0))
+  }
+
+  expect heard[0] == heard[1]
+  expect heard[0].contains("linen sheet     7 lb\n")
+  expect heard[0].contains("willow basket   4 lb (was 12 lb)\n")
+}
+
 test "the bundles in the selkie's events are just those that she was shown" (seed: Int) {
   var rng = random.new(seed), game = sample_game(["bo"]), since = 0
   while not game.is_over() {
     for event in game.events_for_selkie(since) {
       if event is :dealt(seen) | :bell_rang(_, seen) {
-        expect news(game, "sula", since).contains(selkie_view(seen))
+        expect news(game, "sula", since).contains(selkie_view(seen, game.seen_earlier))
       }
     }
 
