@@ -21,6 +21,12 @@ She sees only the outer bundles and their weights. A sheet weighs 2 lb, a sack 3
 | `unwrap willow` | 2 | Takes off one outer layer |
 | `wait` | 0 | Ends her search |
 
+Her list, at each bell and in `look`, marks each bundle whose weight has changed:
+
+    willow basket   9 lb (was 11 lb)
+
+That's what the piece weighed, with everything in it, just before the last bell's four tricks: at the end of her previous search, or at the deal for the first. All through a search, weights are compared with that same moment, so a wrapper that she empties may gain or lose its mark. A bundle that weighs what it did then has no mark, whatever happened in between. Nor has a piece that was wrapped up then, because she never saw its weight. The marks stay in her `look` until the next bell or deal.
+
 Spirits see everything and can reach to any depth. They can't leave the skin bare, or make a bundle of over a stone (14 lb).
 
 | A spirit types | What happens |

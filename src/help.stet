@@ -15,6 +15,9 @@ pub fn text() -> Text {
       wrappers  sheet 2, sack 3, basket 4
       heavy     skin, blanket, quilt, cloak, coat and kilt, 5 each
       light     jersey 3, shawl 2, apron 1
+    In her list, 9 lb (was 11 lb) marks a bundle whose weight has changed since
+    the end of her previous search, or since the deal for her first. A piece
+    that was wrapped up then has no mark, because she never saw its weight.
 
     THE SELKIE gains {breaths_per_bell} breaths at each bell, and can hold {max_breaths}.
       sniff ROOM     {sniff_cost} breath. Finds the sea if the skin is there, under at most

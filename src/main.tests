@@ -713,6 +713,7 @@ test "help fits a terminal, and needs no house" with scenarios {
     rules = send("ann", "help")
     expect rules.contains("1 layer in wash, 3 in dry or 2 in iron")
     expect rules.contains("carried again before the bell")
+    expect rules.contains("(was 11 lb) marks a bundle whose weight has changed")
     for words in ["summon spirit", "summon selkie", "dismiss NAME", "stands in"] {
       expect rules.contains(words)
     }
