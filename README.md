@@ -108,8 +108,12 @@ The proofs are about calls that return. They don't rule out a panic.
 - Nothing but a move, a player's leaving or a new deal changes a house's game.
 - The history has each move and bell, with where it left the skin, and is only ever added to.
 
+**Weight marks** (src/turns.stet, src/game.stet)
+- From one bell until the next, a bundle in her list has an old weight exactly when it was an outer bundle just before that bell's four tricks, and weighed something else. The old weight is what it really weighed then. Before bell 1, there's no earlier list to compare with. Writing the old weight as a mark is only tested.
+- Whatever is marked, the same moves are allowed, and they have the same effect on breaths, turns and the laundry.
+
 **The secret** (src/secrecy.stet, src/house.stet)
-- Until the game is over, what a house has to say to its selkie depends on nothing that's hidden, except for the outer bundles at the deal and in her searches, and whether each sniff finds the sea. That covers the deal, tricks, her moves and their refusals, every other request, a player's leaving and a stand-in's taking over. It covers each trick of a computer spirit too. What has been carried counts as hidden.
+- Until the game is over, what a house has to say to its selkie depends on nothing that's hidden, except for the outer bundles at the deal and in her searches, and whether each sniff finds the sea. That covers the deal, tricks, her moves and their refusals, every other request, a player's leaving and a stand-in's taking over. It covers each trick of a computer spirit too. What has been carried counts as hidden, and so does the weight of a piece that's wrapped up, so no mark gives that away.
 - No whisper is addressed to her during a game, nobody joins then, and the replay is never made before it's over.
 - Each game is dealt from a fresh random seed, out of at least 2^62.
 

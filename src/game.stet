@@ -58,6 +58,10 @@ pub type Game {
   claim if @phase is :over(:tide_turned) { @bells == last_bell }
   // What she searches by is never out of date.
   claim if @phase is :searching { @seen == @laundry.outer_bundles() }
+  // Until the spirits' first trick, it's still how the laundry lies.
+  claim if @phase is :hiding(4) { @seen == @laundry.outer_bundles() }
+  // Nothing is marked before the first bell.
+  claim if @bells == 0 { @seen_earlier.is_empty() }
   // Every piece can be carried again after a bell.
   claim if @phase is :searching | :hiding(4) { @carried.is_empty() }
   // The history ends where the skin is.
@@ -160,6 +164,9 @@ pub fn Game.play(edit self, player: Name, move: Move) {
 
   // The selkie sees nothing of the spirits' work until the bell.
   claim if move is :trick(_) and @phase is :hiding(_) { @seen == old @seen }
+
+  // Only a bell changes the list that hers is compared with.
+  claim @seen_earlier == if @bells == old @bells { old @seen_earlier } else { old @seen }
 
   // Every move is recorded, and nothing that's recorded is changed.
   claim (old @history).is_prefix_of(@history)

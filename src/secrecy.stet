@@ -26,6 +26,7 @@ spec fn games_look_alike(a: Game, b: Game) -> Bool {
   a.selkie == b.selkie
     and a.spirits == b.spirits
     and a.seen == b.seen
+    and a.seen_earlier == b.seen_earlier
     and a.phase == b.phase
     and a.bells == b.bells
     and a.breaths == b.breaths
@@ -175,6 +176,15 @@ pub fn leaving_keeps_secret(edit a: House, edit b: House, player: Name) -> Proof
   prove a.members == b.members
   prove look_alike(a, b)
   proof news_is_alike(game_in(a), game_in(b), game_in(a).history.size)
+  spec news_a = news(game_in(a), a.members, game_in(a).history.size)
+  spec news_b = news(game_in(b), b.members, game_in(b).history.size)
+  prove keeps_secret(a, b, news_a, news_b)
+
+  // Each member gets the same notice in both houses, and then the news.
+  spec seats = a.members.size
+  prove told_a.size == 2 * seats and told_b.size == 2 * seats
+  prove told_a[seats..] == news_a and told_b[seats..] == news_b
+  prove told_a[..seats] == told_b[..seats]
   proof_only(keeps_secret(a, b, told_a, told_b))
 }
 

@@ -123,6 +123,65 @@ pub fn laundry_keeps_moving(start: Game, actions: [Action]) -> Game {
   game
 }
 
+// Whatever anyone tries after the deal or a search, her list is marked against the laundry as it
+// lay at that moment, from the next bell until the one after. This returns the game within that
+// time, or before it.
+pub fn marks_are_true(start: Game, actions: [Action]) -> Game {
+  proved require start.phase is :hiding(4)
+  claim if result.bells > start.bells {
+    every bundle in result.seen {
+      was = start.laundry.weight(bundle.outside)
+      if start.laundry.is_bare(bundle.outside) and was != bundle.weight {
+        bundle.former_weight(result.seen_earlier) == was
+      } else {
+        bundle.former_weight(result.seen_earlier) is none
+      }
+    }
+  }
+
+  var game = start
+  for action in actions {
+    invariant if game.bells == start.bells {
+      game.phase is :hiding(_) and game.seen == start.seen
+    } else {
+      game.bells == start.bells + 1 and game.seen_earlier == start.seen
+    }
+
+    if action.move is some(move) {
+      next = after(game, action.player, move) catch _ { continue }
+      if next.bells > start.bells + 1 { break }
+      game = next
+    } else if game.can_hand_over(action.player, action.stand_in) {
+      game.hand_over(action.player, action.stand_in)
+    } else if not game.needs_stand_in(action.player) {
+      game.withdraw(action.player)
+    }
+  }
+
+  game
+}
+
+// Whatever is marked, the same moves are allowed, and they cost and do the same.
+pub proof fn marks_change_no_move(a: Game, b: Game, player: Name, move: Move) {
+  require is_same_but_for_marks(a, b)
+  claim if after(a, player, move) fails why { after(b, player, move) fails why }
+  claim if after(a, player, move) returns next_a and after(b, player, move) returns next_b {
+    is_same_but_for_marks(next_a, next_b)
+  }
+}
+
+spec fn is_same_but_for_marks(a: Game, b: Game) -> Bool {
+  a.selkie == b.selkie
+    and a.spirits == b.spirits
+    and a.laundry == b.laundry
+    and a.seen == b.seen
+    and a.history == b.history
+    and a.phase == b.phase
+    and a.bells == b.bells
+    and a.breaths == b.breaths
+    and a.carried == b.carried
+}
+
 // She pays for each move, and searches until she wins, waits or has no breath left.
 pub proof fn search_spends_breath(game: Game, player: Name, move: Move) {
   require move is not :trick(_)
