@@ -180,11 +180,11 @@ pub fn leaving_keeps_secret(edit a: House, edit b: House, player: Name) -> Proof
   spec news_b = news(game_in(b), b.members, game_in(b).history.size)
   prove keeps_secret(a, b, news_a, news_b)
 
-  // Each member gets the same notice in both houses, and then the news.
+  // Each member gets a notice, and then the news.
   spec seats = a.members.size
   prove told_a.size == 2 * seats and told_b.size == 2 * seats
   prove told_a[seats..] == news_a and told_b[seats..] == news_b
-  prove told_a[..seats] == told_b[..seats]
+  prove told_a[..seats] == told_b[..seats]  // The notices say nothing of the laundry.
   proof_only(keeps_secret(a, b, told_a, told_b))
 }
 

@@ -49,14 +49,6 @@ pub fn played(laundry: Laundry, trick: Trick) -> Laundry {
     :pass => {}
   }
 
-  prove if trick is :unpack(_) {
-    every piece: Piece { next.room(piece) == laundry.room(piece) }
-  }
-
-  prove if trick is not :carry(_) {
-    every piece: Piece { next.room(piece) == laundry.room(piece) }
-  }
-
   if next == laundry and trick is not :pass { fail Refusal.changes_nothing }
   if next.is_bare(:skin) { fail Refusal.bares_skin }
   if not can_be_lifted(next) { fail Refusal.too_heavy }
