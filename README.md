@@ -87,7 +87,7 @@ When the two play each other, the selkie wins 45.8%.
 - The game's numbers are fixed, and wet laundry weighs the same as dry.
 
 ## What's proved
-The proofs are about calls that return. They don't rule out a panic.
+The proofs cover the game's rules and what a house has to tell each player. Reading commands, putting the game into true words and delivering messages are only tested. The proofs don't rule out a panic.
 
 **The laundry** (src/laundry.stet, src/tricks.stet, src/game.stet)
 - A bundle weighs exactly as much as its wrapper and everything inside, and in a game never over 14 lb.
@@ -109,21 +109,22 @@ The proofs are about calls that return. They don't rule out a panic.
 - The history has each move and bell, with where it left the skin, and is only ever added to.
 
 **Weight marks** (src/turns.stet, src/game.stet)
-- From one bell until the next, a bundle in her list has an old weight exactly when it was an outer bundle just before that bell's four tricks, and weighed something else. The old weight is what it really weighed then. Before bell 1, there's no earlier list to compare with. Writing the old weight as a mark is only tested.
+- A bundle in her list is due a mark exactly when, just before the last bell's four tricks, it was an outer bundle and weighed something else. The old weight is what it really weighed then. Nothing is due a mark before bell 1. That her printed list shows just those marks is only tested.
 - Whatever is marked, the same moves are allowed, and they have the same effect on breaths, turns and the laundry.
 
 **The secret** (src/secrecy.stet, src/house.stet)
-- Until the game is over, what a house has to say to its selkie depends on nothing that's hidden, except for the outer bundles at the deal and in her searches, and whether each sniff finds the sea. That covers the deal, tricks, her moves and their refusals, every other request, a player's leaving and a stand-in's taking over. It covers each trick of a computer spirit too. What has been carried counts as hidden, and so does the weight of a piece that's wrapped up, so no mark gives that away.
+- Until the game is over, the selkie is told nothing of the laundry but the outer bundles and their weights, at the deal and in her searches, and whether each sniff finds the sea. She isn't told what has been carried, and no mark gives a weight that she never saw.
+- That holds for the deal, each trick by a person or the computer, her own moves (even refused ones), every other request, a player's leaving and a stand-in's taking over.
 - No whisper is addressed to her during a game, nobody joins then, and the replay is never made before it's over.
 - Each game is dealt from a fresh random seed, out of at least 2^62.
 
-These stop at the messages that a house returns. They say nothing of timing, or of what a spirit chooses to `say`.
+These say nothing of timing, or of what a spirit chooses to `say`. That the deal's layout gives no hint of the skin is only tested.
 
 **Computer players** (src/computer.stet, src/fair_play.stet, src/house.stet, src/village.stet)
 - The computer selkie never peeks. In two games that have shown her seat the same outer bundles and the same sniffs, she makes the same move from the same seed, wherever the skin is and whatever the spirits did or said. A stand-in knows no more than the selkie who left.
 - Each computer move has a fresh random seed of its own, out of at least 2^62.
 - No move that a computer player makes is refused. That's because it checks each move before it makes it, and the checks are proved to be enough.
-- Each of its moves changes the house, and is told, exactly as if it had been typed from that seat.
+- Each of its moves has the same effect, and makes the same messages, as if it had been typed from that seat. That players get all those messages, in order and with nothing added, is only tested.
 - After each request in a house and each leaving, computer players move until a person is due or the game is over. They never move for a person.
 
 **Speech** (src/speech.stet)
