@@ -707,6 +707,67 @@ test "a shutdown says goodbye to a client whose lines are waiting" with scenario
   })
 }
 
+const too_long = "! That line is too long. The most is 512 bytes.\n"
+
+// Ann is the selkie, and bob the only spirit.
+fn start_game() {
+  gather("croft", ["ann", "bob"])
+  _ = send("ann", "start")
+  _ = receive("bob")
+}
+
+// Bob passes, and that's all that ann has heard since the deal.
+fn expect_first_trick_is_unplayed() {
+  clock = "3 tricks before bell 1, and the selkie has 0 breaths saved.\n"
+  expect send("bob", "pass").contains("{clock}> Your turn")
+  expect receive("ann") == "{rustle}It's bob's turn. {clock}"
+}
+
+test "too long a say is refused, and the spirit plays on" with scenarios {
+  with_server(() => {
+    start_game()
+    expect send("bob", "say {"привет ".repeat(40)}") == too_long
+    expect_first_trick_is_unplayed()
+  })
+}
+
+test "a line may have 512 bytes, not counting its ending" with scenarios {
+  ending = each("", "\r")
+  with_server(() => {
+    start_game()
+    speech = "bob says: {"x".repeat(62)}\n".repeat(8) + "bob says: {"x".repeat(12)}\n"
+    expect send("bob", "say {"x".repeat(508)}{ending}") == speech
+    expect receive("ann") == speech
+    expect send("bob", "say {"x".repeat(509)}{ending}") == too_long
+    expect send("bob", "{" ".repeat(600)}quit{ending}") == too_long
+    expect_first_trick_is_unplayed()
+  })
+}
+
+test "a player hears others partway through a line of 16,384 bytes, and is dropped for one more"
+    with scenarios {
+  ending = each("", "\r")
+  with_server(() => {
+    start_game()
+    expect write_bytes("bob", "x".repeat(16_384) + ending, 1s).bytes() == ""
+    _ = send("ann", "say hello")
+    expect receive("bob") == "ann says: hello\n"
+    expect send("bob", "\nwho") == "{too_long}House croft: the selkie is ann. Spirits: bob.\n"
+
+    reply = write_bytes("bob", "{"x".repeat(16_385)}{ending}\n", 1s)
+    expect reply.bytes() == "That line is too long.\n" and reply.is_closed()
+    expect receive("ann").contains("*ailsa stands in for bob.")
+  })
+}
+
+test "a line of over 512 bytes at the first question ends the connection" with scenarios {
+  with_server(() => {
+    expect send("a", "x".repeat(512)) == greeting + name_rule + question
+    reply = write_bytes("a", "{"x".repeat(513)}\n", 1s)
+    expect reply.bytes() == "That line is too long.\n" and reply.is_closed()
+  })
+}
+
 test "help fits a terminal, and needs no house" with scenarios {
   with_server(() => {
     arrive("ann")
