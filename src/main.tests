@@ -616,7 +616,7 @@ fn bring_bo_to(stage: Stage) {
 const kinds_of_line: List<Text> = [
   "", "  \r", "\t", "qiut", "help", "join croft", "leave", "who", "selkie", "start", "look",
   "replay", "pass", "wait", "say hi", "whisper psst", "summon", "dismiss ailsa",
-]
+] + ["x".repeat(513), " ".repeat(513)]
 
 test "whatever a player has sent, hanging up frees the name and seat in a second" with scenarios {
   stage = each(Stage.named, :seated, :playing)
@@ -688,7 +688,7 @@ test "lines are read at the same pace, whatever they are and whenever they come"
     since = checkpoint()
 
     // The last line is too long, so the connection ends once the 80 before it have been read.
-    _ = write_bytes_until("bo", "{line}\n".repeat(80) + "x".repeat(600), 10s, _ => false)
+    _ = write_bytes_until("bo", "{line}\n".repeat(80) + "x".repeat(16_400), 10s, _ => false)
     expect (checkpoint().at - since.at) / 100 == 30
   })
 }
@@ -757,6 +757,43 @@ test "a player hears others partway through a line of 16,384 bytes, and is dropp
     reply = write_bytes("bob", "{"x".repeat(16_385)}{ending}\n", 1s)
     expect reply.bytes() == "That line is too long.\n" and reply.is_closed()
     expect receive("ann").contains("*ailsa stands in for bob.")
+  })
+}
+
+type LongSize = Int where 513 <= it <= 16_384
+type Filler = u8 where it != '\n'
+
+test "any long line, however it arrives, is refused once and does nothing else" (
+  size: LongSize,
+  filler: Filler,
+  seed: u32,
+) with scenarios {
+  var rng = random.new(seed)
+  stage = [Stage.named, :seated, :playing][rng.below(3)]
+  kinds = kinds_of_line + ["quit", "GET / HTTP/1.1"]
+  words = " {kinds[rng.below(kinds.size)]} "
+  padding = List.filled(size - words.size, if rng.chance(0.5) { u8(' ') } else { u8(filler) })
+  line = if rng.chance(0.5) { concat([words, padding]) } else { concat([padding, words]) }
+  input = concat([line, if rng.chance(0.5) or line.ends_with("\r") { "\r\n" } else { "\n" }])
+  pause_at = rng.below(input.size)
+  with_server(() => {
+    bring_bo_to(stage)
+    as_it_was = send("bo", "who\nlook")
+    expect write_bytes("bo", input[..pause_at], 1s).bytes() == ""
+    expect write_bytes("bo", input[pause_at..], 1s).bytes() == too_long
+    expect send("bo", "who\nlook") == as_it_was
+    expect receive("sula") == ""
+  })
+}
+
+test "a long line counts as one for the pace, and gets one answer even if it waits" with scenarios {
+  line = each("x", " ").repeat(1100)
+  with_server(() => {
+    bring_bo_to(:playing)
+    since = checkpoint()
+    reply = write_bytes_until("bo", "{line}\n".repeat(59) + "quit\n", 10s, _ => false)
+    expect reply.bytes() == too_long.repeat(59) + "Fair winds.\n"
+    expect (checkpoint().at - since.at) / 100 == 10
   })
 }
 
