@@ -82,6 +82,7 @@ When the two play each other, the selkie wins 45.8%.
 - A house has no password. Anyone who knows or guesses its name can join it between games.
 - A turn has no time limit, so a player who walks away holds up that game.
 - A dropped connection is the same as leaving, and there's no way back into that game.
+- A line may have 512 bytes, not counting its ending. Once a player has a name, a line of 513 to 16,384 bytes is refused: no part of it is said or obeyed, and nobody else hears of it. A longer line ends the connection, and so does one of over 512 bytes at the question of a name.
 - The selkie hears a rustle at each trick, and may make what she can of its timing.
 - Speech can't pass for the server's words on a terminal of 72 columns or more. A narrower terminal isn't protected, since it may wrap a line.
 - The game's numbers are fixed, and wet laundry weighs the same as dry.

@@ -4,6 +4,9 @@ import ./name { Name, PlainName }
 import ./piece { Piece, Room }
 import ./refusal { Refusal }
 
+// In bytes, without the line's ending.
+pub const max_line_size = 512
+
 pub type Command = nothing | help | quit | join(house: Name) | leave | in_house(Request)
 
 pub type Part = selkie | spirit
@@ -21,6 +24,9 @@ pub type Request =
   | whisper(Text)
 
 pub fn parse(bytes: [u8]) -> Command {
+  claim (fails :too_long(512)) == (bytes.size > 512)
+
+  if bytes.size > max_line_size { fail Refusal.too_long(max_line_size) }
   line = bytes.utf8() else fail Refusal.unreadable
   if line.chars.any(char => char.is_unsafe_to_print()) { fail Refusal.unreadable }
 

@@ -1,3 +1,4 @@
+import ./command { max_line_size }
 import ./game { breaths_per_bell, last_bell, max_breaths, sniff_cost, tricks_per_bell, unwrap_cost }
 import ./piece { Room }
 import ./tricks { stone }
@@ -38,6 +39,7 @@ pub fn text() -> Text {
     ANYONE
       join HOUSE, leave, who, selkie (to take her part), start, look, replay,
       say TEXT, whisper TEXT (among spirits), help, quit
+      A line may have at most {max_line_size} bytes.
 
     COMPUTER PLAYERS have a star in their names, move at once, and never cheat.
     Each fills one of a house's five seats, and stays from game to game.

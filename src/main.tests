@@ -812,6 +812,7 @@ test "help fits a terminal, and needs no house" with scenarios {
     expect rules.contains("1 layer in wash, 3 in dry or 2 in iron")
     expect rules.contains("carried again before the bell")
     expect rules.contains("(was 11 lb) marks a bundle whose weight has changed")
+    expect rules.contains("at most 512 bytes")
     for words in ["summon spirit", "summon selkie", "dismiss NAME", "stands in"] {
       expect rules.contains(words)
     }

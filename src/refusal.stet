@@ -5,6 +5,7 @@ import ./piece { Piece }
 pub type Refusal =
   | unknown_command
   | unreadable
+  | too_long(most: Int)
   | not_a_wrapper(Piece)
   | not_in_sight(Piece)
   | different_rooms
@@ -36,6 +37,7 @@ pub fn Refusal.explanation(self) -> Text {
   match self {
     :unknown_command => "That isn't a command. Type help to see them."
     :unreadable => "Send plain UTF-8 text, without control characters."
+    :too_long(most) => "That line is too long. The most is {most} bytes."
     :not_a_wrapper(piece) => "The {piece.title} isn't a sheet, a sack or a basket."
     :not_in_sight(piece) => "The {piece.title} isn't lying in the open."
     :different_rooms => "Those are in different rooms."

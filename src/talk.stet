@@ -4,11 +4,13 @@ import rate_limit { Bucket, BucketLimit }
 import shared_state
 import tasks
 import server/listener
-import ./command
+import ./command { max_line_size }
 import ./name { Name, PlainName }
 import ./village { Shared }
 
-const max_line_size = 512
+// A player's line is read whole up to this size, so that one that's too long for a command can be
+// refused like any other slip. A longer one ends the connection.
+const max_read_size = 16_384
 
 // A client that gives this many bad names is dropped, since it may be speaking some other protocol.
 // The listener drops a web request by itself.
@@ -25,8 +27,8 @@ pub const options: listener.Options = listener.Options {
   shutdown_timeout: 4s,
   limits: tasks.Limits { cpu: :per_slice(10s), memory: 4 << 20 },
   files_per_connection: 0,
-  // One outbox may be on its way out while the next fills.
-  memory_per_connection: 2 * village.max_outbox_size + (32 << 10),
+  // One outbox may be on its way out while the next fills, and a line is copied as it's read.
+  memory_per_connection: 2 * (village.max_outbox_size + max_read_size) + (32 << 10),
 }
 
 // However the connection ends, even in a panic, its Guest is dropped, and that frees its seat.
@@ -77,13 +79,13 @@ fn converse(edit connection: listener.Connection, edit allowance: Bucket, player
   output_added = village.output_for(player)
   while send_outbox(edit connection, player) {
     line =
-      connection.read_line_or(max_line_size, output_added, () => has_output(player)) else continue
+      connection.read_line_or(max_read_size, output_added, () => has_output(player)) else continue
 
     // The outbox is still sent while a line waits, or the others' talk could fill it.
     while allowance.try_take(pace, Clock.monotonic()) is :wait(delay) {
       // Only a write shows that a client has hung up with lines unread, so every line that has to
       // wait needs a reply.
-      if line.trim().is_empty() { connection.send("\n") }
+      if is_blank(line) { connection.send("\n") }
       if not send_outbox(edit connection, player) { return }
       connection.flush()
       _ = output_added.wait_until(delay, () => has_output(player))
@@ -102,6 +104,9 @@ fn converse(edit connection: listener.Connection, edit allowance: Bucket, player
     }
   }
 }
+
+// Too long a line of spaces isn't blank, since it's answered with a refusal.
+fn is_blank(line: [u8]) -> Bool { line.size <= max_line_size and line.trim().is_empty() }
 
 fn has_output(player: Name) -> Bool { shared_state.read(Shared, state => state.has_output(player)) }
 

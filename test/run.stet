@@ -94,7 +94,7 @@ fn main() {
     for edit clients in houses { play_bell(edit clients, bell) }
   }
 
-  // A line may have 512 bytes.
+  // A line may have 512 bytes, and only one of over 16,384 ends the connection.
   speech = "x".repeat(508)
   for house in 0..house_count {
     edit clients = houses[house]
@@ -103,8 +103,10 @@ fn main() {
     prefix = "h{house}p0 says: "
     lines = speech.bytes.chunks(72 - prefix.size).map(chunk => "{prefix}{chunk.utf8_lossy()}\n")
     for edit client in clients { client.hear(lines.join("")) }
-    clients[0].send("say {speech}x")
-    clients[0].hear("That line is too long.")
+    clients[0].send("say {speech}x\n{"x".repeat(16_384)}\r\nwho")
+    clients[0].hear("! That line is too long. The most is 512 bytes.\n".repeat(2) + "House")
+    clients[0].send("x".repeat(16_385))
+    clients[0].hear("That line is too long.\n")
     clients[1].hear("has left")
   }
 
