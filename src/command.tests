@@ -6,6 +6,7 @@ expect move_in(each("pack skin linen", " Pack the SEALSKIN into the linen sheet 
   == :trick(:pack(:skin, :linen))
 
 expect move_in("swap reed basket with meal sack") == :trick(:swap(:reed, :meal))
+expect move_in(each("swap skin with kilt", "swap skin and kilt")) == :trick(:swap(:skin, :kilt))
 expect move_in("unpack kilt") == :trick(:unpack(:kilt))
 expect move_in("carry peat") == :trick(:carry(:peat))
 expect move_in("pass") == :trick(:pass)

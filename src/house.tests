@@ -317,3 +317,26 @@ test "a piece that was wrapped up at the deal has no mark, at the bell or when s
   expect marks(anns_list(edit house))
     == ["DRYING: cotton sheet    2 lb (was 10 lb)", "IRONING: patched sheet   2 lb (was 9 lb)"]
 }
+
+test "a pack that could be read the wrong way round is refused, and spends no trick" {
+  var house = house_at_known_deal()
+  line = each(
+    "pack the peat sack with the cotton sheet",
+    "pack peat with shawl",
+    "pack peat and cotton",
+    "pack into the peat the cotton",
+    "pack peat cotton in",
+    "pack peat in into cotton",
+  )
+  expect ann_hears(edit house, "bob", [line]) fails :usage("pack kilt in linen")
+  expect house == house_at_known_deal()
+}
+
+test "each form of pack puts the first piece in the second" {
+  var house = house_at_known_deal()
+  line = each("pack the cotton sheet into the peat sack", "PACK cotton IN peat", "pack cotton peat")
+  :in_house(request) = command.parse(line) else panic("{line} isn't a request to a house")
+  told = house.answer("bob", request)
+  expect told[1].text.starts_with("bob packs the cotton sheet in the peat sack.\n")
+  expect game_in(house).laundry.is_inside(:cotton, :peat)
+}
