@@ -38,6 +38,60 @@ expect parse(each("dismiss", "dismiss bran cora")) fails :usage("dismiss NAME")
 expect parse(each("look\rlook", "say a\tb", "unwrap \u{1b}[2J")) fails :unreadable
 expect parse([0xff]) fails :unreadable
 
+const pack_words: List<Text> = [
+  "the", "in", "into", "with", "and", "peat", "sack", "cotton", "sheet", "sock",
+]
+
+// Each way to say a pack of the peat sack and the cotton sheet, without "the", and what it means.
+fn ways_to_pack() -> Map<Text, Move> {
+  var ways = Map<Text, Move>()
+  names: List<(Text, Piece)> = [
+    ("peat", :peat),
+    ("peat sack", :peat),
+    ("cotton", :cotton),
+    ("cotton sheet", :cotton),
+  ]
+  for (first, piece) in names {
+    for (second, wrapper) in names {
+      for link in [" ", " in ", " into "] {
+        ways["{first}{link}{second}"] = :trick(:pack(piece, wrapper))
+      }
+    }
+  }
+
+  ways
+}
+
+fn refusal_of_pack(words: [Str]) -> Refusal {
+  _ = parse_pieces(words) catch unknown_word { return unknown_word }
+  :usage("pack kilt in linen")
+}
+
+// Tries these words after "pack", and each way to go on from them with up to `more` words.
+fn try_packs(ways: Map<Text, Move>, words: [Str], more: Int) {
+  line = "pack {words.join(" ")}"
+
+  // As in any move, "the" may stand anywhere, and "peat sack sack" is the peat sack.
+  var phrase = words.filter(word => word != "the").join(" ")
+  for _ in words {
+    phrase = phrase.replace("sack sack", "sack").replace("sheet sheet", "sheet")
+  }
+
+  if ways.get(phrase) is some(move) {
+    expect move_in(line) == move
+  } else {
+    why = refusal_of_pack(words)
+    expect parse(line) fails why
+  }
+
+  if more == 0 { return }
+  for next in pack_words { try_packs(ways, words + [next[..]], more - 1) }
+}
+
+test "any run of up to five words packs as it says, or is refused, for an unknown word first" {
+  try_packs(ways_to_pack(), [], 5)
+}
+
 test "no line makes the parser panic" (line: List<u8>) {
   _ = parse(line) catch _ { return }
 }
