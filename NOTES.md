@@ -19,6 +19,8 @@
 13. A stand-in goes on from exactly where the game was, and no person's name has a star.
 14. A `(was N lb)` mark is never false. The piece weighed N lb at the end of the selkie's previous search, or at the deal for the first, and weighs something else in her list.
 15. Marks cost no breath, and change nobody's moves or turns.
+16. Once a player has a name, no line of up to 16,384 bytes costs a seat or a turn for its length, and nobody else hears anything of a refused one.
+17. An accepted `pack` puts the piece in the wrapper that its words say.
 
 ## Other rules that a player would notice
 - A name, of a person or a house, is up to 20 letters and digits, in any case. A client that answers the first question with anything else is given the rule and asked again, and is disconnected at the third such answer. A taken name isn't one of the three. A client that's silent for a minute before it has a name is disconnected too. After that, silence is fine.
@@ -30,6 +32,7 @@
 - During the spirits' turns, the selkie's `look` shows what she last saw. It still does once the game is over, when anyone else's shows everything.
 - Her list marks each bundle that was an outer bundle at the end of her previous search (or at the deal), and weighs something else now, even if it has been wrapped and unwrapped since. A piece that was wrapped up then has no mark in that list, even once the game is over.
 - A refused move costs nothing, and nobody else hears of it. A trick that changes nothing is refused, as is unwrapping an empty wrapper.
+- A `pack` is refused if it has `with` or `and`, or has `in` or `into` other than once between its two pieces. In the middle of a name, as in `pack peat in sack cotton`, isn't between them. An unknown word is reported first. The other moves that name pieces skip those four words wherever they stand, and all of them skip `the`.
 - A refused carry names the outermost of the bundle's carried pieces.
 - A wrapper that she takes off stays in its room, and the spirits can use it again.
 - Her search ends by itself when she has no breath left.

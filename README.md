@@ -31,7 +31,7 @@ Spirits see everything and can reach to any depth. They can't leave the skin bar
 
 | A spirit types | What happens |
 |-|-|
-| `pack kilt in linen` | Puts a piece or a bundle in a wrapper in the same room |
+| `pack kilt in linen` | Puts a piece or a bundle in a wrapper in the same room. `pack kilt into linen` and `pack kilt linen` are the only other forms |
 | `unpack kilt` | Takes it out, and leaves it in the open |
 | `swap skin with kilt` | Exchanges two things in the same room |
 | `carry willow` | Takes an outer bundle on to the next room early |

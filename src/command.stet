@@ -62,10 +62,7 @@ fn parse_speech(verb: Str, line: Str) -> Text {
 
 fn parse_move(verb: Str, words: [Str]) -> Move {
   match verb {
-    "pack" => {
-      [piece, wrapper] = parse_pieces(words) else fail Refusal.usage("pack kilt in linen")
-      :trick(:pack(piece, wrapper))
-    }
+    "pack" => parse_pack(words)
     "unpack" => {
       [piece] = parse_pieces(words) else fail Refusal.usage("unpack kilt")
       :trick(:unpack(piece))
@@ -89,17 +86,37 @@ fn parse_move(verb: Str, words: [Str]) -> Move {
   }
 }
 
+// The only link allowed is "in" or "into", just before the wrapper's name. Any other could mean the
+// reverse, as in "pack linen with kilt" or "pack into linen the kilt".
+fn parse_pack(words: [Str]) -> Move {
+  usage = Refusal.usage("pack kilt in linen")
+  [piece, wrapper] = parse_pieces(words) else fail usage
+  phrase = words.filter(word => word != "the")
+  wrapper_at = phrase.find_last_where(word => piece_named(word) is not none)
+  for at, word in phrase {
+    leads_to_wrapper = word is "in" | "into" and wrapper_at == at + 1
+    if is_link(word) and not leads_to_wrapper { fail usage }
+  }
+
+  :trick(:pack(piece, wrapper))
+}
+
 // Reads "kilt linen" and "the kilt in the linen sheet" alike.
 fn parse_pieces(words: [Str]) -> List<Piece> {
   var pieces = List<Piece>()
   for word in words {
-    if word is "the" | "in" | "into" | "with" | "and" { continue }
+    if word == "the" or is_link(word) { continue }
     if pieces.last() is some(last) and word == last.kind.name { continue }
-    piece = Piece.all.first_where(each => word == each.name or word == each.title)
-    pieces.push(piece else fail Refusal.unknown_piece(word))
+    pieces.push(piece_named(word) else fail Refusal.unknown_piece(word))
   }
 
   pieces
+}
+
+fn is_link(word: Str) -> Bool { word is "in" | "into" | "with" | "and" }
+
+fn piece_named(word: Str) -> Piece? {
+  Piece.all.first_where(piece => word == piece.name or word == piece.title)
 }
 
 fn parse_room(words: [Str]) -> Room {
