@@ -340,3 +340,10 @@ test "each form of pack puts the first piece in the second" {
   expect told[1].text.starts_with("bob packs the cotton sheet in the peat sack.\n")
   expect game_in(house).laundry.is_inside(:cotton, :peat)
 }
+
+test "a basket can be unwrapped by its whole name" {
+  var house = house_at_known_deal()
+  _ = ann_hears(edit house, "bob", ["pass", "pass", "pass", "pass"])
+  expect ann_hears(edit house, "ann", ["unwrap the willow basket"])
+    .starts_with("The selkie unwraps the willow basket: coat (5 lb), shawl (2 lb).\n")
+}

@@ -805,6 +805,24 @@ test "a line of over 512 bytes at the first question ends the connection" with s
   })
 }
 
+test "a player who names only a kind of wrapper is asked which, at no cost" with scenarios {
+  with_server(() => {
+    start_game()
+    expect send("bob", "pack shawl in the sack")
+      == "! Which sack? Name it by its first word, as in flour.\n"
+    expect send("bob", "carry sheet") == "! Which sheet? Name it by its first word, as in linen.\n"
+    expect send("bob", "pack sock with peat").starts_with("! There is no \"sock\" here.")
+    expect send("bob", "pack peat with shawl") == "! Put it like this: pack kilt in linen\n"
+    expect_first_trick_is_unplayed()
+
+    _ = send("bob", "pass\npass\npass")
+    _ = receive("ann")
+    expect send("ann", "unwrap basket")
+      == "! Which basket? Name it by its first word, as in willow.\n"
+    expect send("ann", "look").contains("> Your turn, with 3 breaths")
+  })
+}
+
 test "help fits a terminal, and needs no house" with scenarios {
   with_server(() => {
     arrive("ann")
