@@ -23,6 +23,7 @@ expect move_in(each("sniff iron", "sniff ironing")) == :sniff(:iron)
 
 expect parse("unwrap basket") fails :unknown_piece("basket")
 expect parse("unwrap linen basket") fails :unknown_piece("basket")
+expect parse("unwrap clothing") fails :unknown_piece("clothing")
 expect parse(each("pack kilt", "pack kilt and coat in linen")) fails :usage("pack kilt in linen")
 expect parse(each("sniff", "sniff attic")) fails :unknown_room
 expect parse(each("wait a moment", "pass the salt")) fails :unknown_command
@@ -37,6 +38,39 @@ expect parse(each("dismiss bran", "DISMISS *Bran")) == :in_house(:dismiss("*bran
 expect parse(each("dismiss", "dismiss bran cora")) fails :usage("dismiss NAME")
 expect parse(each("look\rlook", "say a\tb", "unwrap \u{1b}[2J")) fails :unreadable
 expect parse([0xff]) fails :unreadable
+
+fn answer_to(line: Str) -> Text {
+  _ = parse(line) catch refusal { return refusal.explanation() }
+  "accepted"
+}
+
+// Each place in a move where a piece is named.
+const gaps: List<Text> = [
+  "unwrap _", "unpack the _", "carry _", "pack _ in kilt", "pack kilt in the _", "swap _ with kilt",
+  "swap kilt and _",
+]
+
+test "in any move, each word of a piece's title names it, or is answered by asking which" {
+  gap = each(gaps)
+  for piece in Piece.all {
+    for word in piece.title.words() {
+      expected = match word {
+        "sheet" => "Which sheet? Name it by its first word, as in linen."
+        "sack" => "Which sack? Name it by its first word, as in flour."
+        "basket" => "Which basket? Name it by its first word, as in willow."
+        else => "accepted"
+      }
+
+      expect answer_to(gap.replace("_", word)) == expected
+    }
+  }
+}
+
+test "in any move, a word that's in no title is unknown" {
+  word = each("sock", "baskets")
+  expect answer_to(each(gaps).replace("_", word))
+    == "There is no \"{word}\" here. Name a piece by its first word, as in linen or kilt."
+}
 
 const pack_words: List<Text> = [
   "the", "in", "into", "with", "and", "peat", "sack", "cotton", "sheet", "sock",
