@@ -33,6 +33,7 @@
 - Her list marks each bundle that was an outer bundle at the end of her previous search (or at the deal), and weighs something else now, even if it has been wrapped and unwrapped since. A piece that was wrapped up then has no mark in that list, even once the game is over.
 - A refused move costs nothing, and nobody else hears of it. A trick that changes nothing is refused, as is unwrapping an empty wrapper.
 - A `pack` is refused if it has `with` or `and`, or has `in` or `into` other than once between its two pieces. In the middle of a name, as in `pack peat in sack cotton`, isn't between them. An unknown word is reported first. The other moves that name pieces skip those four words wherever they stand, and all of them skip `the`.
+- A move that has just `sheet`, `sack` or `basket` in place of a piece is answered by asking which. The example is always `linen`, `flour` or `willow`, whatever is in sight.
 - A refused carry names the outermost of the bundle's carried pieces.
 - A wrapper that she takes off stays in its room, and the spirits can use it again.
 - Her search ends by itself when she has no breath left.

@@ -107,7 +107,7 @@ fn parse_pieces(words: [Str]) -> List<Piece> {
   for word in words {
     if word == "the" or is_link(word) { continue }
     if pieces.last() is some(last) and word == last.kind.name { continue }
-    pieces.push(piece_named(word) else fail Refusal.unknown_piece(word))
+    pieces.push(piece_named(word) else fail refusal_for(word))
   }
 
   pieces
@@ -117,6 +117,14 @@ fn is_link(word: Str) -> Bool { word is "in" | "into" | "with" | "and" }
 
 fn piece_named(word: Str) -> Piece? {
   Piece.all.first_where(piece => word == piece.name or word == piece.title)
+}
+
+// The examples are the same in every game, so they tell the selkie nothing.
+table refusal_for(word: Str) -> Refusal {
+  "sheet"  => :which_wrapper(:linen)
+  "sack"   => :which_wrapper(:flour)
+  "basket" => :which_wrapper(:willow)
+  else     => :unknown_piece(word)
 }
 
 fn parse_room(words: [Str]) -> Room {

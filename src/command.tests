@@ -21,8 +21,8 @@ expect move_in(each("sniff wash", "sniff washing")) == :sniff(:wash)
 expect move_in(each("sniff dry", "sniff drying", "sniff green")) == :sniff(:dry)
 expect move_in(each("sniff iron", "sniff ironing")) == :sniff(:iron)
 
-expect parse("unwrap basket") fails :unknown_piece("basket")
-expect parse("unwrap linen basket") fails :unknown_piece("basket")
+expect parse("unwrap basket") fails :which_wrapper(:willow)
+expect parse("unwrap linen basket") fails :which_wrapper(:willow)
 expect parse("unwrap clothing") fails :unknown_piece("clothing")
 expect parse(each("pack kilt", "pack kilt and coat in linen")) fails :usage("pack kilt in linen")
 expect parse(each("sniff", "sniff attic")) fails :unknown_room

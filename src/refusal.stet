@@ -28,6 +28,7 @@ pub type Refusal =
   | no_spirits
   | no_such_computer
   | unknown_piece(word: Text)
+  | which_wrapper(example: Piece)
   | unknown_room
   | usage(example: Text)
   | nothing_to_replay
@@ -62,6 +63,8 @@ pub fn Refusal.explanation(self) -> Text {
     :no_such_computer => "No computer player in this house has that name."
     :unknown_piece(word) =>
       "There is no \"{word}\" here. Name a piece by its first word, as in linen or kilt."
+    :which_wrapper(example) =>
+      "Which {example.kind.name}? Name it by its first word, as in {example.name}."
     :unknown_room => "Sniff where? The rooms are wash, dry and iron."
     :usage(example) => "Put it like this: {example}"
     :nothing_to_replay => "The skin's journey is only told once a game is over."
