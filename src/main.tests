@@ -597,6 +597,23 @@ test "a spirit who hangs up after many blank lines doesn't hold up the game" wit
   })
 }
 
+test "ten blank lines that wait get ten back, while another player talks" with scenarios {
+  with_server(() => {
+    start_game()
+    wait(10s)
+    (heard, _) = tasks.all(
+      () => write_bytes_until("ann", "\n".repeat(60), 3s, _ => false).bytes().utf8_lossy(),
+      () => {
+        for _ in 0..6 {
+          _ = write_bytes_until("bob", "say hi\n".repeat(5), 30ms, _ => true)
+        }
+      },
+    )
+    expect heard.count("bob says: hi\n") == 30
+    expect heard.replace("bob says: hi\n", "") == "\n".repeat(10)
+  })
+}
+
 type Stage = unnamed | named | seated | playing
 
 // Takes the client bo this far, beside sula in her house.
