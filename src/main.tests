@@ -614,6 +614,35 @@ test "ten blank lines that wait get ten back, while another player talks" with s
   })
 }
 
+table WaitingLine | line: Text      | answer: Text {
+  empty           | ""              | "\n"
+  spaces          | " ".repeat(512) | "\n"
+  too_many_spaces | " ".repeat(513) | too_long
+  request         | "who"           | "House croft: the selkie is ann. Spirits: bob.\n"
+  slip            | "join"          | "! Put it like this: join NAME\n"
+}
+
+test "each line that waits gets one answer, whenever others speak" (
+  lines: [WaitingLine; 12],
+  pauses: [u8; 12],
+  is_crlf: Bool,
+) with scenarios {
+  ending = if is_crlf { "\r\n" } else { "\n" }
+  input = ending.repeat(50) + lines.map(each => each.line + ending).join("")
+  with_server(() => {
+    gather("croft", ["ann", "bob"])
+    (heard, _) = tasks.all(
+      () => write_bytes_until("ann", input, 10s, _ => false).bytes().utf8_lossy(),
+      () => for pause in pauses {
+        _ = tasks.sleep(Duration.from_ms(pause))
+        _ = send("bob", "say hi")
+      },
+    )
+    expect heard.count("bob says: hi\n") == pauses.size
+    expect heard.replace("bob says: hi\n", "") == lines.map(each => each.answer).join("")
+  })
+}
+
 type Stage = unnamed | named | seated | playing
 
 // Takes the client bo this far, beside sula in her house.
