@@ -40,4 +40,4 @@
 - The replay shows everyone the carries, leaves out passes, waits and refused moves, and can be asked for until the next game starts.
 - In speech, only the ordinary space parts words, and a character is one Unicode code point. Words that follow a cut word share its last line if they fit.
 - A player who hangs up is let go at once, even with lines still waiting to be read.
-- Falling 256 KiB behind in reading ends the connection. That's more than four others can say in one burst. After a burst of 50 lines, counting tries at a name and lines that are too long, a client's lines are read at 10 a second, and a blank one that has to wait gets a blank line back. A line with a control character, even a tab, is refused.
+- Falling 256 KiB behind in reading ends the connection. That's more than four others can say in one burst. After a burst of 50 lines, counting tries at a name and lines that are too long, a client's lines are read at 10 a second, and a blank one that has to wait gets exactly one blank line back, whatever arrives meanwhile. Too long a line of spaces gets only its refusal. A line with a control character, even a tab, is refused.

@@ -81,11 +81,14 @@ fn converse(edit connection: listener.Connection, edit allowance: Bucket, player
     line =
       connection.read_line_or(max_read_size, output_added, () => has_output(player)) else continue
 
-    // The outbox is still sent while a line waits, or the others' talk could fill it.
+    // Only a write shows that a client has hung up with lines unread, so every line that has to
+    // wait needs a reply. It gets just one, however often a message interrupts the wait.
+    var owes_blank = is_blank(line)
     while allowance.try_take(pace, Clock.monotonic()) is :wait(delay) {
-      // Only a write shows that a client has hung up with lines unread, so every line that has to
-      // wait needs a reply.
-      if is_blank(line) { connection.send("\n") }
+      if owes_blank { connection.send("\n") }
+      owes_blank = false
+
+      // The outbox is still sent while a line waits, or the others' talk could fill it.
       if not send_outbox(edit connection, player) { return }
       connection.flush()
       _ = output_added.wait_until(delay, () => has_output(player))
