@@ -1,7 +1,7 @@
 # Notes
 
 ## Open questions
-- Should the selkie be told the old weight of a piece that was wrapped up at the time? The ticket for `(was N lb)` asks for a mark on every bundle whose weight has changed. But she never saw such a piece's weight, and rule 5 keeps it from her: `meal sack 3 lb (was 8 lb)` would tell her what had been inside another bundle. So rule 5 stands, and that piece has no mark. To mark it, rule 5 would have to be loosened.
+None.
 
 ## Rules that must always hold
 1. A bundle weighs exactly as much as its wrapper and everything inside.
@@ -21,6 +21,7 @@
 15. Marks cost no breath, and change nobody's moves or turns.
 16. Once a player has a name, no line of up to 16,384 bytes costs a seat or a turn for its length, and nobody else hears anything of a refused one.
 17. An accepted `pack` puts the piece in the wrapper that its words say.
+18. A player who hangs up is let go at once, even with lines still waiting to be read.
 
 ## Other rules that a player would notice
 - A name, of a person or a house, is up to 20 letters and digits, in any case. A client that answers the first question with anything else is given the rule and asked again, and is disconnected at the third such answer. A taken name isn't one of the three. A client that's silent for a minute before it has a name is disconnected too. After that, silence is fine.
@@ -36,8 +37,6 @@
 - A move that has just `sheet`, `sack` or `basket` in place of a piece is answered by asking which. The example is always `linen`, `flour` or `willow`, whatever is in sight.
 - A refused carry names the outermost of the bundle's carried pieces.
 - A wrapper that she takes off stays in its room, and the spirits can use it again.
-- Her search ends by itself when she has no breath left.
 - The replay shows everyone the carries, leaves out passes, waits and refused moves, and can be asked for until the next game starts.
 - In speech, only the ordinary space parts words, and a character is one Unicode code point. Words that follow a cut word share its last line if they fit.
-- A player who hangs up is let go at once, even with lines still waiting to be read.
 - Falling 256 KiB behind in reading ends the connection. That's more than four others can say in one burst. After a burst of 50 lines, counting tries at a name and lines that are too long, a client's lines are read at 10 a second, and a blank one that has to wait gets exactly one blank line back, whatever arrives meanwhile. Too long a line of spaces gets only its refusal. A line with a control character, even a tab, is refused.

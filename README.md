@@ -21,6 +21,8 @@ She sees only the outer bundles and their weights. A sheet weighs 2 lb, a sack 3
 | `unwrap willow` | 2 | Takes off one outer layer |
 | `wait` | 0 | Ends her search |
 
+Her search ends by itself with her last breath, so she needs no `wait` then.
+
 Her list, at each bell and in `look`, marks each bundle whose weight has changed:
 
     willow basket   9 lb (was 11 lb)
@@ -83,6 +85,7 @@ When the two play each other, the selkie wins 45.8%.
 - A turn has no time limit, so a player who walks away holds up that game.
 - A dropped connection is the same as leaving, and there's no way back into that game.
 - A line may have 512 bytes, not counting its ending. Once a player has a name, a line of 513 to 16,384 bytes is refused: no part of it is said or obeyed, and nobody else hears of it. A longer line ends the connection, and so does one of over 512 bytes at the question of a name.
+- `wait` always ends the search that's under way. Computer spirits move at once, so against them, a `wait` typed after her last breath ends her next search.
 - The selkie hears a rustle at each trick, and may make what she can of its timing.
 - Speech can't pass for the server's words on a terminal of 72 columns or more. A narrower terminal isn't protected, since it may wrap a line.
 - The game's numbers are fixed, and wet laundry weighs the same as dry.

@@ -24,7 +24,8 @@ pub fn text() -> Text {
       sniff ROOM     {sniff_cost} breath. Finds the sea if the skin is there, under at most
                      {Room.wash.sniff_depth} layer in wash, {Room.dry.sniff_depth} in dry or {Room.iron.sniff_depth} in iron
       unwrap A       {unwrap_cost} breaths. Takes off an outer layer, as in: unwrap willow
-      wait           Ends her search, and saves the breaths that are left
+      wait           Ends her search, and saves the breaths that are left.
+                     Her search ends by itself with her last breath
 
     A SPIRIT reaches any depth, but can't bare the skin or go over {stone} lb a bundle.
       pack A in B    Puts A in a wrapper in the same room: pack kilt in linen

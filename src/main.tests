@@ -877,6 +877,7 @@ test "help fits a terminal, and needs no house" with scenarios {
     expect rules.contains("carried again before the bell")
     expect rules.contains("(was 11 lb) marks a bundle whose weight has changed")
     expect rules.contains("at most 512 bytes")
+    expect rules.contains("Her search ends by itself with her last breath")
     for words in ["summon spirit", "summon selkie", "dismiss NAME", "stands in"] {
       expect rules.contains(words)
     }
