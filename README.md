@@ -91,7 +91,7 @@ When the two play each other, the selkie wins 45.8%.
 - The game's numbers are fixed, and wet laundry weighs the same as dry.
 
 ## What's proved
-The proofs cover the game's rules and what a house has to tell each player. Reading commands, putting the game into true words and delivering messages are only tested. The proofs don't rule out a panic.
+The proofs cover the game's rules and what a house has to tell each player. Reading commands (apart from their size), putting the game into true words and delivering messages are only tested. The proofs don't rule out a panic.
 
 **The laundry** (src/laundry.stet, src/tricks.stet, src/game.stet)
 - A bundle weighs exactly as much as its wrapper and everything inside, and in a game never over 14 lb.
@@ -134,16 +134,20 @@ These say nothing of timing, or of what a spirit chooses to `say`. That the deal
 **Speech** (src/speech.stet)
 - Each line that speech is broken into begins with the speaker's name, has at most 72 bytes, and has no line feed inside it.
 
+**Long lines** (src/command.stet)
+- The reader of commands refuses a line as too long exactly when it has over 512 bytes, whatever it holds. That it's given each line whole, and that the player keeps the seat and the turn, is only tested.
+
 ## What's only tested
 - That `say` and `whisper` send those lines, with nothing between them, that they break in the right places, and that only spaces are lost.
 - That each line is taken as its sender's, that each message reaches just the player it's for, and that a refusal goes to nobody else. Random games over a simulated network are compared byte for byte with a house that's played beside the server.
 - That the skin is as likely to start in one bundle as in another, and that the layout gives no hint of which.
 - That each trick does what it says, and is refused only when it should be. Random sequences are compared with a separate model.
 - Reading commands, and putting views, sniffs, unwrappings and the replay into true words. Views, their marks and replays are compared with the game all through random games.
+- That `pack` accepts just its three forms, and reads them the right way round. Every run of up to five words is tried, out of ten that include two pieces and all the joining words.
 - How well computer players do, that they vary their play, and that their thinking doesn't panic. That the computer selkie never rules out the skin's true place, and that the bundles she remembers are those that a person's screen showed.
 - `summon`, `dismiss`, which name a computer player takes, and the notices of who comes, goes and stands in.
 - That nobody waits a second for the computer. test/run.stet has a hundred houses play it at once. With all of them playing flat out, the longest measured wait for a next reply was 0.15 s.
-- Names, houses between games, limits on lines and their pace, dropped connections, shutdowns and players who act at once. test/run.stet plays 80 full houses against the built server.
+- Names, houses between games, limits on lines and their pace, the answers to lines that wait, dropped connections, shutdowns and players who act at once. test/run.stet plays 80 full houses against the built server.
 
 ## What's checked at run time
 At the start of every game, that the deal hides the skin and keeps to the weight limit, and that the selkie isn't also one of the one to four spirits. The deal is tested too.
