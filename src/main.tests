@@ -817,7 +817,7 @@ test "any long line, however it arrives, is refused once and does nothing else" 
   var rng = random.new(seed)
   stage = [Stage.named, :seated, :playing][rng.below(3)]
   kinds = kinds_of_line + ["quit", "GET / HTTP/1.1"]
-  words = " {kinds[rng.below(kinds.size)]} "
+  words = " {kinds[rng.below(kinds.size)].first_bytes(size - 2)} "
   padding = List.filled(size - words.size, if rng.chance(0.5) { u8(' ') } else { u8(filler) })
   line = if rng.chance(0.5) { concat([words, padding]) } else { concat([padding, words]) }
   input = concat([line, if rng.chance(0.5) or line.ends_with("\r") { "\r\n" } else { "\n" }])
