@@ -7,22 +7,25 @@ import ./house { House, Message }
 import ./name { Name }
 import ./piece { Piece, Room }
 import ./refusal { Refusal }
-
-const greeting = "~~~ The Selkie's Washing Day ~~~\nWhat is your name?\n"
-
-fn with_server(scenario: fn()) {
-  scenarios.run(main, settings: ["--listen", "127.0.0.1:8090"], scenario)
+import ./scenes/helpers {
+  Stage, arrive, bring_bo_to, expect_first_trick_is_unplayed, gather, greeting, kinds_of_line,
+  receive, room_in, rustle, send, start_game, too_long, wrappers_of_skin,
 }
 
-// Sends a line on the named connection, which stays open, and returns all that has arrived.
-fn send(connection: Str, line: Str) -> Text {
-  write_bytes(connection, "{line}\n", 1s).bytes().utf8_lossy()
+const settings: List<Text> = ["--listen", "127.0.0.1:8090"]
+
+pub data FixedSeed { seed: Size }
+
+pub FixedSeed is Random {
+  fn below(self, n: Int) -> Int { @seed % max(n, 1) }
+  forward bytes
 }
 
-fn receive(connection: Str) -> Text { write_bytes(connection, "", 1s).bytes().utf8_lossy() }
+pub fn with_server(scene: fn()) { scenarios.run(main, settings: settings, scene) }
 
-fn arrive(player: Str) {
-  expect send(player, player).starts_with("{greeting}Welcome, {player}.")
+// Each seed gives another deal, and other moves by the computer players.
+pub fn with_seeded_server(seed: u32, scene: fn()) {
+  scenarios.run(() => with Random = FixedSeed { seed } { main() }, settings: settings, scene)
 }
 
 test "a name is held until its connection ends" with scenarios {
@@ -167,16 +170,6 @@ test "a shutdown says goodbye, and doesn't wait for an idle player" with scenari
   })
 }
 
-// Seats the players in a house, with the first as its selkie, and reads all that they're sent.
-fn gather(house: Str, players: [Str]) {
-  for player in players {
-    arrive(player)
-    expect send(player, "join {house}").starts_with("{player} comes in.")
-  }
-
-  for player in players { _ = receive(player) }
-}
-
 test "players gather in a house, choose a selkie, and leave" with scenarios {
   with_server(() => {
     gather("croft", ["ann", "bo", "cy"])
@@ -199,16 +192,6 @@ test "of those who go for the last seat at once, one gets it" with scenarios {
     expect replies.count(reply => reply.contains("comes in")) == 1
     expect replies.count(reply => reply.contains("four spirits already")) == 2
   })
-}
-
-// Reads the wrappers around the skin, outermost first, from a spirit's view of a fresh deal.
-fn wrappers_of_skin(view: Str) -> List<Text> {
-  line = view.lines().first_where(each => each.contains("SEALSKIN")) else panic("no skin in view")
-  words = line.words().map(word => word.trim_prefix("["))
-  words
-    .filter_map(word => Piece.from_name(word))
-    .filter(piece => piece.is_wrapper())
-    .map(piece => "{piece.name}")
 }
 
 test "the selkie sniffs out her skin and unwraps it" with scenarios {
@@ -249,12 +232,6 @@ test "the spirits win when the tide turns, and the house plays again" with scena
     expect not send("bo", "selkie\nstart\nlook").contains("SEALSKIN")
     expect receive("sula").contains("SEALSKIN")
   })
-}
-
-// The part of a view that's under this room's heading.
-fn room_in(view: Str, room: Room) -> Text {
-  rest = view.cut_text(room.title.upper_ascii()).1 else panic("a view has every room")
-  rest.cut_text(room.next().title.upper_ascii()).0
 }
 
 test "a second carry is refused until the bell, and the selkie hears nothing of it" with scenarios {
@@ -313,8 +290,6 @@ test "spirits who all play at once still go in turn" with scenarios {
     }
   })
 }
-
-const rustle = "Something rustles in the laundry.\n"
 
 // A text's lines, with each view of the laundry as one line that says so.
 fn outline(text: Str) -> Text {
@@ -432,44 +407,39 @@ test "computer players fill seats, and take the first name that's free in their 
 }
 
 test "a stand-in for the last spirit can't carry what he carried" (seed: u32) with scenarios {
-  // Each seed gives another deal, and other tricks.
-  scenarios.run(
-    () => with Random = FixedSeed { seed } { main() },
-    settings: ["--listen", "127.0.0.1:8090"],
-    () => {
-      gather("croft", ["ann", "bob"])
-      view = send("bob", "start")
-      room = Room.all.first_where(each => room_in(view, each).contains("SEALSKIN"))
-        else panic("no skin in view")
-      _ = send("bob", "carry {wrappers_of_skin(view)[0]}")
-      _ = receive("ann")
-      close("bob")
-      expect outline(receive("ann")) == """
-        bob has left. House croft: the selkie is ann. Spirits: *ailsa.
-        *ailsa stands in for bob.
-        It's *ailsa's turn. 3 tricks before bell 1, and the selkie has 0 breaths saved.
-        Something rustles in the laundry.
-        It's *ailsa's turn. 2 tricks before bell 1, and the selkie has 0 breaths saved.
-        Something rustles in the laundry.
-        It's *ailsa's turn. 1 trick before bell 1, and the selkie has 0 breaths saved.
-        Something rustles in the laundry.
-        Bell 1 of 4 rings, and every bundle moves on a room.
-        (view)
-        > Your turn, with 3 breaths: sniff ROOM (1), unwrap A (2), or wait.
-        """
+  with_seeded_server(seed, () => {
+    gather("croft", ["ann", "bob"])
+    view = send("bob", "start")
+    room = Room.all.first_where(each => room_in(view, each).contains("SEALSKIN"))
+      else panic("no skin in view")
+    _ = send("bob", "carry {wrappers_of_skin(view)[0]}")
+    _ = receive("ann")
+    close("bob")
+    expect outline(receive("ann")) == """
+      bob has left. House croft: the selkie is ann. Spirits: *ailsa.
+      *ailsa stands in for bob.
+      It's *ailsa's turn. 3 tricks before bell 1, and the selkie has 0 breaths saved.
+      Something rustles in the laundry.
+      It's *ailsa's turn. 2 tricks before bell 1, and the selkie has 0 breaths saved.
+      Something rustles in the laundry.
+      It's *ailsa's turn. 1 trick before bell 1, and the selkie has 0 breaths saved.
+      Something rustles in the laundry.
+      Bell 1 of 4 rings, and every bundle moves on a room.
+      (view)
+      > Your turn, with 3 breaths: sniff ROOM (1), unwrap A (2), or wait.
+      """
 
-      arrive("bob")
-      expect send("bob", "join croft") == "! A game is under way in that house.\n"
-      story = send("ann", "wait\nwait\nwait\nwait").lines()
-      expect receive("bob") == ""
-      carry =
-        story.find_where(line => line.starts_with("bob carries")) else panic("bob has no credit")
-      expect story[carry - 2].starts_with("Washing day begins")
-      bell = story.find_where(line => line.starts_with("Bell 1")) else panic("no bell rang")
-      expect story[bell + 1].starts_with("  ~ {room.next().next().title}:")
-      expect send("bob", "join croft").contains("Spirits: *ailsa, bob.")
-    },
-  )
+    arrive("bob")
+    expect send("bob", "join croft") == "! A game is under way in that house.\n"
+    story = send("ann", "wait\nwait\nwait\nwait").lines()
+    expect receive("bob") == ""
+    carry =
+      story.find_where(line => line.starts_with("bob carries")) else panic("bob has no credit")
+    expect story[carry - 2].starts_with("Washing day begins")
+    bell = story.find_where(line => line.starts_with("Bell 1")) else panic("no bell rang")
+    expect story[bell + 1].starts_with("  ~ {room.next().next().title}:")
+    expect send("bob", "join croft").contains("Spirits: *ailsa, bob.")
+  })
 }
 
 test "a stand-in for the selkie goes on with her search at once" with scenarios {
@@ -643,27 +613,6 @@ test "each line that waits gets one answer, whenever others speak" (
   })
 }
 
-type Stage = unnamed | named | seated | playing
-
-// Takes the client bo this far, beside sula in her house.
-fn bring_bo_to(stage: Stage) {
-  gather("croft", ["sula"])
-  match stage {
-    :unnamed => {}
-    :named => arrive("bo")
-    :seated | :playing => gather("croft", ["bo"])
-  }
-
-  if stage is :playing { _ = send("sula", "start") }
-  for player in ["sula", "bo"] { _ = receive(player) }
-}
-
-// Each kind of command but quit, and lines that aren't commands.
-const kinds_of_line: List<Text> = [
-  "", "  \r", "\t", "qiut", "help", "join croft", "leave", "who", "selkie", "start", "look",
-  "replay", "pass", "wait", "say hi", "whisper psst", "summon", "dismiss ailsa",
-] + ["x".repeat(513), " ".repeat(513)]
-
 test "whatever a player has sent, hanging up frees the name and seat in a second" with scenarios {
   stage = each(Stage.named, :seated, :playing)
   line = each(kinds_of_line)
@@ -751,22 +700,6 @@ test "a shutdown says goodbye to a client whose lines are waiting" with scenario
     expect checkpoint().at - since.at <= 4000
     expect receive("bo").ends_with("The server is shutting down.\n")
   })
-}
-
-const too_long = "! That line is too long. The most is 512 bytes.\n"
-
-// Ann is the selkie, and bob the only spirit.
-fn start_game() {
-  gather("croft", ["ann", "bob"])
-  _ = send("ann", "start")
-  _ = receive("bob")
-}
-
-// Bob passes, and that's all that ann has heard since the deal.
-fn expect_first_trick_is_unplayed() {
-  clock = "3 tricks before bell 1, and the selkie has 0 breaths saved.\n"
-  expect send("bob", "pass").contains("{clock}> Your turn")
-  expect receive("ann") == "{rustle}It's bob's turn. {clock}"
 }
 
 test "too long a say is refused, and the spirit plays on" with scenarios {
@@ -886,13 +819,6 @@ test "help fits a terminal, and needs no house" with scenarios {
   })
 }
 
-type FixedSeed { seed: Size }
-
-FixedSeed is Random {
-  fn below(self, n: Int) -> Int { @seed % max(n, 1) }
-  forward bytes
-}
-
 const villagers: List<Name> = ["sula", "bo", "cy", "di", "eve", "spy"]
 
 // What the server has to send when there's one house: what that House says, to whom it says, and
@@ -958,11 +884,7 @@ fn random_line(edit rng: Rng) -> Text {
 // What a House says to the selkie is proved to keep the secret. This shows that she gets no more.
 test "each connection gets just what its house has for it, and its own refusals" (seed: u32)
     with scenarios {
-  scenarios.run(
-    () => with Random = FixedSeed { seed } { main() },
-    settings: ["--listen", "127.0.0.1:8090"],
-    () => with Random = FixedSeed { seed } { play_beside_mirror(seed) },
-  )
+  with_seeded_server(seed, () => with Random = FixedSeed { seed } { play_beside_mirror(seed) })
 }
 
 fn play_beside_mirror(seed: u32) {
