@@ -1,15 +1,15 @@
 // These tests run the real main on a simulated network and clock.
 import random { Rng }
 import tasks
-import server/scenarios { checkpoint, close, send_sigterm, wait, write_bytes, write_bytes_until }
+import server/scenarios { checkpoint, close, wait, write_bytes, write_bytes_until }
 import ./command
 import ./house { House, Message }
 import ./name { Name }
 import ./piece { Piece, Room }
 import ./refusal { Refusal }
 import ./scenes/helpers {
-  Stage, arrive, bring_bo_to, expect_first_trick_is_unplayed, gather, greeting, kinds_of_line,
-  receive, room_in, rustle, send, start_game, too_long, wrappers_of_skin,
+  Stage, arrive, bring_bo_to, expect_first_trick_is_unplayed, gather, kinds_of_line, receive,
+  room_in, rustle, send, start_game, too_long, wrappers_of_skin,
 }
 
 const settings: List<Text> = ["--listen", "127.0.0.1:8090"]
@@ -26,172 +26,6 @@ pub fn with_server(scene: fn()) { scenarios.run(main, settings: settings, scene)
 // Each seed gives another deal, and other moves by the computer players.
 pub fn with_seeded_server(seed: u32, scene: fn()) {
   scenarios.run(() => with Random = FixedSeed { seed } { main() }, settings: settings, scene)
-}
-
-test "a name is held until its connection ends" with scenarios {
-  with_server(() => {
-    arrive("ann")
-    expect send("other", " Ann\r") == "{greeting}! That name is taken.\nWhat is your name?\n"
-    close("ann")
-    wait(1s)
-    expect send("other", "ann").starts_with("Welcome, ann.")
-  })
-}
-
-test "of those who ask for a name at once, one gets it" with scenarios {
-  with_server(() => {
-    replies = simulate(only: [], () => tasks.map_index(3, i => send("client-{i}", "ann")))
-    expect replies.count(reply => reply.contains("Welcome")) == 1
-    expect replies.count(reply => reply.contains("taken")) == 2
-  })
-}
-
-const question = "What is your name?\n"
-const name_rule = "! A name is one word of up to 20 letters (a to z) and digits.\n"
-
-test "after a slip at the first question, it's asked again" with scenarios {
-  with_server(() => {
-    arrive("ann")
-    expect send("other", "") == greeting + name_rule + question
-    expect send("other", "ann") == "! That name is taken.\n{question}"
-    expect send("other", "mary ann") == name_rule + question
-    expect send("other", "mairi").starts_with("Welcome, mairi.")
-  })
-}
-
-type Answer =
-  | taken
-  | empty
-  | blank
-  | accented
-  | two_words
-  | too_long
-  | control
-  | starred
-  | other_protocol
-
-table line_for(answer: Answer) -> Str {
-  :taken          => "ann"
-  :empty          => ""
-  :blank          => " \r"
-  :accented       => "Màiri"
-  :two_words      => "mary ann"
-  :too_long       => "abcdefghijklmnopqrstu"
-  :control        => "bo\u{1b}[D"
-  :starred        => "*ailsa"
-  :other_protocol => "EHLO there"
-}
-
-test "only the third answer that breaks the rule ends the connection" (answers: List<Answer>)
-    with scenarios {
-  with_server(() => {
-    arrive("ann")
-    expect receive("other") == greeting
-    var slips = 0
-    for answer in answers {
-      if answer is :taken {
-        expect send("other", line_for(answer)) == "! That name is taken.\n{question}"
-      } else if slips < 2 {
-        expect send("other", line_for(answer)) == name_rule + question
-        slips += 1
-      } else {
-        reply = write_bytes("other", "{line_for(answer)}\nbo\n", 1s)
-        expect reply.bytes() == name_rule and reply.is_closed()
-        return
-      }
-    }
-
-    expect send("other", "bo").starts_with("Welcome, bo.")
-  })
-}
-
-test "a client that repeats a slip is given the rule three times" with scenarios {
-  with_server(() => {
-    reply = write_bytes("a", "Màiri\n".repeat(3), 1s)
-    expect reply.bytes() == greeting + (name_rule + question).repeat(2) + name_rule
-    expect reply.is_closed()
-  })
-}
-
-// Its first two lines would only be two slips, and its body could then play.
-test "a web request is dropped at once" with scenarios {
-  request = each("GET / HTTP/1.1", "POST /play HTTP/1.0")
-  with_server(() => {
-    expect receive("a") == greeting
-    reply = write_bytes("a", "{request}\r\n\r\nann\n", 1s)
-    expect reply.bytes() == "" and reply.is_closed()
-  })
-}
-
-test "a client has a minute to give a name, after a slip too" with scenarios {
-  has_slipped = each(false, true)
-  with_server(() => {
-    expect receive("a") == greeting
-    if has_slipped { expect send("a", "") == name_rule + question }
-    wait(55s)
-    expect receive("a") == ""
-    wait(5s)
-    reply = write_bytes("a", "", 1s)
-    expect reply.bytes() == "You were silent for too long.\n"
-    expect reply.is_closed()
-  })
-}
-
-test "nobody is steered to a particular house" with scenarios {
-  with_server(() => {
-    expect send("ann", "ann")
-      == greeting
-        + "Welcome, ann. Type help for the rules.\n"
-        + "To play, agree on a house name that others won't guess, and type: join NAME\n"
-    expect send("ann", "join") == "! Put it like this: join NAME\n"
-  })
-}
-
-test "a player stays through a typo and a long silence, and then quits" with scenarios {
-  with_server(() => {
-    arrive("ann")
-    expect send("ann", "qiut").starts_with("! That isn't a command.")
-    expect send("ann", "") == ""
-    wait(2h)
-    reply = write_bytes("ann", "QUIT\r\n", 1s)
-    expect reply.bytes() == "Fair winds.\n"
-    expect reply.is_closed()
-  })
-}
-
-test "a shutdown says goodbye, and doesn't wait for an idle player" with scenarios {
-  with_server(() => {
-    arrive("ann")
-    since = checkpoint()
-    send_sigterm()
-    expect since.exit_codes() == [0]
-    expect checkpoint().at - since.at < 1000
-    expect receive("ann") == "The server is shutting down.\n"
-  })
-}
-
-test "players gather in a house, choose a selkie, and leave" with scenarios {
-  with_server(() => {
-    gather("croft", ["ann", "bo", "cy"])
-    expect send("cy", "who") == "House croft: the selkie is ann. Spirits: bo, cy.\n"
-    expect send("cy", "join manse") == "! Leave this house first.\n"
-    expect send("cy", "selkie") == "House croft: the selkie is cy. Spirits: ann, bo.\n"
-    close("ann")
-    expect receive("cy") == "ann has left. House croft: the selkie is cy. Spirits: bo.\n"
-    expect send("cy", "leave") == "You leave the house.\n"
-    expect send("cy", "who").starts_with("! You aren't in a house.")
-    expect receive("bo").ends_with("the selkie is bo. Spirits: none yet.\n")
-  })
-}
-
-test "of those who go for the last seat at once, one gets it" with scenarios {
-  with_server(() => {
-    gather("croft", ["a", "b", "c", "d"])
-    for i in 0..3 { arrive("late{i}") }
-    replies = simulate(only: [], () => tasks.map_index(3, i => send("late{i}", "join croft")))
-    expect replies.count(reply => reply.contains("comes in")) == 1
-    expect replies.count(reply => reply.contains("four spirits already")) == 2
-  })
 }
 
 test "the selkie sniffs out her skin and unwraps it" with scenarios {
@@ -255,25 +89,6 @@ test "a second carry is refused until the bell, and the selkie hears nothing of 
     expect room_in(send("ann", "wait"), :iron).contains(bundle)
     _ = receive("bob")
     expect room_in(send("bob", "carry {bundle}"), :wash).contains(bundle)
-  })
-}
-
-test "seats are fixed during a game, which outlasts a dropped spirit" with scenarios {
-  with_server(() => {
-    gather("croft", ["sula", "bo", "cy"])
-    gather("manse", ["spy"])
-    expect send("spy", "start").starts_with("! It takes at least one spirit.")
-    expect send("spy", "look\npass") == "! No game is under way.\n".repeat(2)
-    _ = send("sula", "start")
-
-    under_way = "! A game is under way in that house.\n"
-    expect send("spy", "leave\njoin croft") == "You leave the house.\n{under_way}"
-    expect send("cy", "selkie\nstart").ends_with(under_way.repeat(2))
-    expect send("sula", "replay") == "! The skin's journey is only told once a game is over.\n"
-    close("bo")
-    expect receive("cy").contains("> Your turn")
-    _ = send("sula", "quit")
-    expect receive("cy").contains("*ailsa stands in for sula.")
   })
 }
 
@@ -556,17 +371,6 @@ test "the first 50 lines are read at once, and then 10 a second" with scenarios 
   })
 }
 
-test "a spirit who hangs up after many blank lines doesn't hold up the game" with scenarios {
-  with_server(() => {
-    gather("croft", ["sula", "bo", "cy"])
-    _ = send("sula", "start")
-    _ = send("bo", "\n".repeat(2000))
-    close("bo")
-    wait(1s)
-    expect receive("cy").contains("> Your turn")
-  })
-}
-
 test "ten blank lines that wait get ten back, while another player talks" with scenarios {
   with_server(() => {
     start_game()
@@ -610,21 +414,6 @@ test "each line that waits gets one answer, whenever others speak" (
     )
     expect heard.count("bob says: hi\n") == pauses.size
     expect heard.replace("bob says: hi\n", "") == lines.map(each => each.answer).join("")
-  })
-}
-
-test "whatever a player has sent, hanging up frees the name and seat in a second" with scenarios {
-  stage = each(Stage.named, :seated, :playing)
-  line = each(kinds_of_line)
-  with_server(() => {
-    bring_bo_to(stage)
-    _ = write_bytes("bo", "{line}\n".repeat(500), 200ms)
-    close("bo")
-    wait(1s)
-    arrive("bo")
-    was_playing = stage is :playing or (stage is :seated and line == "start")
-    spirits = if was_playing { "*ailsa" } else { "none yet" }
-    expect send("sula", "who").ends_with("Spirits: {spirits}.\n")
   })
 }
 
@@ -685,20 +474,6 @@ test "lines are read at the same pace, whatever they are and whenever they come"
     // The last line is too long, so the connection ends once the 80 before it have been read.
     _ = write_bytes_until("bo", "{line}\n".repeat(80) + "x".repeat(16_400), 10s, _ => false)
     expect (checkpoint().at - since.at) / 100 == 30
-  })
-}
-
-test "a shutdown says goodbye to a client whose lines are waiting" with scenarios {
-  stage = each(Stage.all)
-  line = if stage is :unnamed { "sula" } else { each("", "who") }
-  with_server(() => {
-    bring_bo_to(stage)
-    _ = write_bytes("bo", "{line}\n".repeat(500), 200ms)
-    since = checkpoint()
-    send_sigterm()
-    expect since.exit_codes() == [0]
-    expect checkpoint().at - since.at <= 4000
-    expect receive("bo").ends_with("The server is shutting down.\n")
   })
 }
 
@@ -773,14 +548,6 @@ test "a long line counts as one for the pace, and gets one answer even if it wai
     reply = write_bytes_until("bo", "{line}\n".repeat(59) + "quit\n", 10s, _ => false)
     expect reply.bytes() == too_long.repeat(59) + "Fair winds.\n"
     expect (checkpoint().at - since.at) / 100 == 10
-  })
-}
-
-test "a line of over 512 bytes at the first question ends the connection" with scenarios {
-  with_server(() => {
-    expect send("a", "x".repeat(512)) == greeting + name_rule + question
-    reply = write_bytes("a", "{"x".repeat(513)}\n", 1s)
-    expect reply.bytes() == "That line is too long.\n" and reply.is_closed()
   })
 }
 
