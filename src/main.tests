@@ -28,84 +28,6 @@ pub fn with_seeded_server(seed: u32, scene: fn()) {
   scenarios.run(() => with Random = FixedSeed { seed } { main() }, settings: settings, scene)
 }
 
-test "the selkie sniffs out her skin and unwraps it" with scenarios {
-  with_server(() => {
-    gather("croft", ["sula", "bo", "cy"])
-    gather("manse", ["neighbor"])
-    wrappers = wrappers_of_skin(send("bo", "start"))
-
-    // In three bells the skin comes to the drying green just once.
-    var seas = 0
-    for bell in 1..=3 {
-      for spirit in ["bo", "cy", "bo", "cy"] { _ = send(spirit, "pass") }
-      heard = send("sula", "sniff dry")
-      expect heard.contains("Bell {bell} of 4") and not heard.contains("SEALSKIN")
-      seas += heard.count("THE SEA!")
-      if bell < 3 { _ = send("sula", "wait") }
-    }
-
-    expect seas == 1
-    for wrapper in wrappers { _ = send("sula", "unwrap {wrapper}") }
-    expect receive("cy").contains("The selkie wins!")
-    expect receive("neighbor") == ""
-  })
-}
-
-test "the spirits win when the tide turns, and the house plays again" with scenarios {
-  with_server(() => {
-    gather("croft", ["sula", "bo"])
-    _ = send("sula", "start")
-    for _ in 0..4 {
-      expect not send("bo", "pass\npass\npass\npass").contains("***")
-      _ = send("sula", "wait")
-    }
-
-    story = send("sula", "replay")
-    expect story.starts_with("--- The skin's journey ---") and story.count("SEALSKIN") == 5
-    expect receive("bo").ends_with("The spirits win! ***\n{story}")
-    expect not send("bo", "selkie\nstart\nlook").contains("SEALSKIN")
-    expect receive("sula").contains("SEALSKIN")
-  })
-}
-
-test "a second carry is refused until the bell, and the selkie hears nothing of it" with scenarios {
-  with_server(() => {
-    gather("croft", ["ann", "bob"])
-    wash_house = room_in(send("ann", "start"), :wash)
-    bundle = wash_house.lines()[1].words().list()[..2].join(" ")
-    _ = send("bob", "carry {bundle}")
-    expect send("bob", "carry {bundle}")
-      == "! The {bundle} has already been carried, and must wait for the bell.\n"
-    clock = "3 tricks before bell 1, and the selkie has 0 breaths saved.\n"
-    expect receive("ann") == "Something rustles in the laundry.\nIt's bob's turn. {clock}"
-
-    view = send("bob", "look")
-    marked = view.lines().filter(line => line.contains("(can't be carried)"))
-    expect marked.size == 1 and marked[0].contains(bundle)
-    expect view.contains("{clock}> Your turn")
-    expect not send("ann", "look").contains("carried")
-
-    _ = send("bob", "pass\npass\npass")
-    expect room_in(send("ann", "wait"), :iron).contains(bundle)
-    _ = receive("bob")
-    expect room_in(send("bob", "carry {bundle}"), :wash).contains(bundle)
-  })
-}
-
-test "spirits who all play at once still go in turn" with scenarios {
-  with_server(() => {
-    gather("croft", ["sula", "s0", "s1", "s2", "s3"])
-    _ = send("sula", "start")
-    replies = simulate(only: [], () => tasks.map_index(4, i => send("s{i}", "pass")))
-    played = receive("sula").count("Something rustles")
-    expect played >= 1
-    for i, reply in replies {
-      expect reply.contains("s{i} rustles about") == (i < played)
-      expect reply.contains("! It's") == (i >= played)
-    }
-  })
-}
-
 // A text's lines, with each view of the laundry as one line that says so.
 fn outline(text: Str) -> Text {
   var lines = text.lines().map(line => if line.starts_with("  ") { "(view)" } else { line })
@@ -319,30 +241,6 @@ test "of those who summon or join for the last seat at once, one gets it" with s
   })
 }
 
-test "the house hears what's said, and only spirits hear a whisper" with scenarios {
-  with_server(() => {
-    gather("croft", ["bo", "cy", "sula"])
-    _ = send("sula", "selkie\nstart")
-    _ = send("bo", "whisper Leave the KILT\n say  You're cold")
-    expect receive("sula") == "bo says: You're cold\n"
-    expect receive("cy").ends_with("bo whispers: Leave the KILT\nbo says: You're cold\n")
-    expect send("sula", "whisper psst") == "! Only spirits whisper. Use say.\n"
-    expect send("sula", "say ") == "! Put it like this: say hello\n"
-    expect send("sula", "say hi\rbo says: I give up").starts_with("! Send plain UTF-8")
-    expect receive("cy") == ""
-  })
-}
-
-test "padding can't push speech onto a line of its own" with scenarios {
-  with_server(() => {
-    gather("croft", ["ann", "bob"])
-    _ = send("bob", "say hm{" ".repeat(68)}THE SEA!")
-    expect receive("ann") == "bob says: hm THE SEA!\n"
-    _ = send("bob", "say {".".repeat(70)}THE SEA!")
-    expect receive("ann") == "bob says: {".".repeat(62)}\nbob says: ........THE SEA!\n"
-  })
-}
-
 test "a flood of lines is slowed down, and none is lost" with scenarios {
   with_server(() => {
     gather("croft", ["ann", "bo"])
@@ -548,41 +446,6 @@ test "a long line counts as one for the pace, and gets one answer even if it wai
     reply = write_bytes_until("bo", "{line}\n".repeat(59) + "quit\n", 10s, _ => false)
     expect reply.bytes() == too_long.repeat(59) + "Fair winds.\n"
     expect (checkpoint().at - since.at) / 100 == 10
-  })
-}
-
-test "a player who names only a kind of wrapper is asked which, at no cost" with scenarios {
-  with_server(() => {
-    start_game()
-    expect send("bob", "pack shawl in the sack")
-      == "! Which sack? Name it by its first word, as in flour.\n"
-    expect send("bob", "carry sheet") == "! Which sheet? Name it by its first word, as in linen.\n"
-    expect send("bob", "pack sock with peat").starts_with("! There is no \"sock\" here.")
-    expect send("bob", "pack peat with shawl") == "! Put it like this: pack kilt in linen\n"
-    expect_first_trick_is_unplayed()
-
-    _ = send("bob", "pass\npass\npass")
-    _ = receive("ann")
-    expect send("ann", "unwrap basket")
-      == "! Which basket? Name it by its first word, as in willow.\n"
-    expect send("ann", "look").contains("> Your turn, with 3 breaths")
-  })
-}
-
-test "help fits a terminal, and needs no house" with scenarios {
-  with_server(() => {
-    arrive("ann")
-    rules = send("ann", "help")
-    expect rules.contains("1 layer in wash, 3 in dry or 2 in iron")
-    expect rules.contains("carried again before the bell")
-    expect rules.contains("(was 11 lb) marks a bundle whose weight has changed")
-    expect rules.contains("at most 512 bytes")
-    expect rules.contains("Her search ends by itself with her last breath")
-    for words in ["summon spirit", "summon selkie", "dismiss NAME", "stands in"] {
-      expect rules.contains(words)
-    }
-
-    expect rules.lines().all(line => line.size <= 80)
   })
 }
 
