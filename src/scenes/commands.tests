@@ -1,7 +1,7 @@
 // Help, and the answers to lines that aren't quite commands.
 import server/scenarios
 import /src/main { with_server }
-import ./helpers { arrive, expect_first_trick_is_unplayed, receive, send, start_game }
+import ./helpers { arrive, expect_first_trick_is_unplayed, gather, receive, send, start_game }
 
 test "help fits a terminal, and needs no house" with scenarios {
   with_server(() => {
@@ -17,6 +17,39 @@ test "help fits a terminal, and needs no house" with scenarios {
     }
 
     expect rules.lines().all(line => line.size <= 80)
+  })
+}
+
+test "rules, ? and help with more words each get just what help gets" with scenarios {
+  with_server(() => {
+    arrive("ann")
+    rules = send("ann", "help")
+    for line in ["rules", "?", "HELP me"] { expect send("ann", line) == rules }
+  })
+}
+
+test "a command with a word too many is refused" with scenarios {
+  with_server(() => {
+    gather("Croft", ["ann"])
+    for line in ["quit now", "leave croft", "look around", "start game"] {
+      expect send("ann", line) == "! That isn't a command. Type help to see them.\n"
+    }
+
+    expect send("ann", "join two words") == "! Put it like this: join NAME\n"
+  })
+}
+
+test "a move with too few or too many pieces is shown its form, even out of turn" with scenarios {
+  with_server(() => {
+    gather("croft", ["ann", "bob"])
+    _ = send("bob", "start")
+    _ = receive("ann")
+    expect send("bob", "unpack\nunpack kilt coat") == "! Put it like this: unpack kilt\n".repeat(2)
+    expect send("bob", "carry\ncarry willow reed") == "! Put it like this: carry willow\n".repeat(2)
+    expect send("bob", "swap kilt") == "! Put it like this: swap skin with kilt\n"
+    expect send("bob", "swap kilt with kilt") == "! That would change nothing.\n"
+    expect receive("ann") == ""
+    expect send("ann", "unwrap") == "! Put it like this: unwrap willow\n"
   })
 }
 

@@ -2,7 +2,8 @@
 import tasks
 import server/scenarios
 import /src/main { with_server }
-import ./helpers { gather, receive, room_in, send, wrappers_of_skin }
+import /src/piece { Piece }
+import ./helpers { gather, receive, room_in, send, start_game, wrappers_of_skin }
 
 test "the selkie sniffs out her skin and unwraps it" with scenarios {
   with_server(() => {
@@ -41,6 +42,45 @@ test "the spirits win when the tide turns, and the house plays again" with scena
     expect receive("bo").ends_with("The spirits win! ***\n{story}")
     expect not send("bo", "selkie\nstart\nlook").contains("SEALSKIN")
     expect receive("sula").contains("SEALSKIN")
+  })
+}
+
+test "a selkie who only waits holds eight breaths, and is told of her last turn" with scenarios {
+  with_server(() => {
+    start_game()
+    for (turn, breaths) in [("turn", 3), ("turn", 6), ("turn", 8), ("last turn", 8)] {
+      expect send("bob", "pass\npass\npass\npass")
+        .ends_with("\nIt's ann's turn, with {breaths} breaths.\n")
+      expect receive("ann").ends_with(
+        "\n> Your {turn}, with {breaths} breaths: sniff ROOM (1), unwrap A (2), or wait.\n"
+      )
+      expect send("ann", "wait")
+        .starts_with("The selkie saves her breath, and goes down to watch the tide.\n")
+    }
+  })
+}
+
+test "once the tide has turned, a newcomer sees everything, and the selkie still doesn't"
+    with scenarios {
+  with_server(() => {
+    start_game()
+    for _ in 0..4 {
+      _ = send("bob", "pass\npass\npass\npass")
+      _ = send("ann", "wait")
+    }
+
+    gather("croft", ["cy"])
+    _ = receive("ann")
+    ending = "\n*** The tide turns, and the seals go out without her. The spirits win! ***\n"
+    insides = send("cy", "look")
+    expect Piece.all.all(piece => insides.lower_ascii().contains(piece.title))
+    expect insides.contains("SEALSKIN") and insides.ends_with(ending)
+
+    // As at the deal, there are nine outer bundles, and all the clothing is wrapped up.
+    outsides = send("ann", "look")
+    shown = Piece.all.filter(piece => outsides.lower_ascii().contains(piece.title))
+    expect shown.size == 9 and shown.all(piece => piece.is_wrapper())
+    expect not outsides.has('[') and outsides.ends_with(ending)
   })
 }
 

@@ -14,6 +14,29 @@ test "nobody is steered to a particular house" with scenarios {
   })
 }
 
+test "a player in no house is told how to join one" with scenarios {
+  with_server(() => {
+    arrive("ann")
+    for line in ["leave", "say hello"] {
+      expect send("ann", line)
+        == "! You aren't in a house. Agree on a name with your friends, and type: join NAME\n"
+    }
+  })
+}
+
+test "a house's name may be typed in any case, and all in it hear each roll call" with scenarios {
+  with_server(() => {
+    gather("Croft", ["ann"])
+    arrive("bob")
+    roll = "House croft: the selkie is ann. Spirits: bob.\n"
+    welcome = "bob comes in. {roll}Type start when everyone is here.\n"
+    expect send("bob", "join CROFT") == welcome
+    expect receive("ann") == welcome
+    expect send("ann", "selkie") == roll
+    expect receive("bob") == roll
+  })
+}
+
 test "players gather in a house, choose a selkie, and leave" with scenarios {
   with_server(() => {
     gather("croft", ["ann", "bo", "cy"])

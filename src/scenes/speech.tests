@@ -17,6 +17,15 @@ test "the house hears what's said, and only spirits hear a whisper" with scenari
   })
 }
 
+test "whispers are for spirits alone before a game too" with scenarios {
+  with_server(() => {
+    gather("croft", ["ann", "bob"])
+    expect send("bob", "whisper psst") == "bob whispers: psst\n"
+    expect receive("ann") == ""
+    expect send("ann", "whisper psst") == "! Only spirits whisper. Use say.\n"
+  })
+}
+
 test "padding can't push speech onto a line of its own" with scenarios {
   with_server(() => {
     gather("croft", ["ann", "bob"])
