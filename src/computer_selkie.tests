@@ -1,7 +1,7 @@
 import ./deal { deal }
 import ./game { Game }
 import ./piece { Piece }
-import ./samples { pass_until_bell, random_move, selkie_wins, whose_turn }
+import ./samples { pass_until_bell, selkie_wins, try_random_move }
 import ./tricks { Trick }
 
 // Spirits with one simple habit, and how many of 1,000 deals she has to win against each. The first
@@ -93,7 +93,7 @@ test "the rules allow each move that she proposes, however the game has gone" (s
       expect choose(game.knowledge(), seed) == move
       game.play("sula", move)
     } else {
-      game.play(whose_turn(game), random_move(edit rng, game)) catch _ {}  // Many are refused.
+      try_random_move(edit rng, edit game)
     }
   }
 }

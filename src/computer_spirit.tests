@@ -1,7 +1,7 @@
 import ./game { Event, Move }
 import ./laundry { Bundle }
 import ./piece { Room }
-import ./samples { random_move, sample_game, selkie_wins, whose_turn }
+import ./samples { sample_game, selkie_wins, try_random_move }
 
 // Selkies with one simple habit. The first three are the owner's.
 type Habit =
@@ -76,7 +76,7 @@ test "the rules allow a computer spirit's trick, however the game has gone" (see
     if game.phase is :hiding(_) and rng.chance(0.5) {
       game.play("bo", :trick(choose(game, rng.below(1000))))
     } else {
-      game.play(whose_turn(game), random_move(edit rng, game)) catch _ {}  // Many are refused.
+      try_random_move(edit rng, edit game)
     }
   }
 }

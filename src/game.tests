@@ -1,5 +1,5 @@
 import random
-import ./samples { pass_until_bell, play_all, random_move, sample_game, whose_turn }
+import ./samples { pass_until_bell, play_all, sample_game, try_random_move, whose_turn }
 
 test "the spirits share four tricks a bell, and their order carries over" {
   var game = sample_game(["a", "b", "c"]), turns = List<Text>()
@@ -84,7 +84,7 @@ test "each search finds every piece in a different room from the one before" (se
   var last_searched = copy game.laundry
   while not game.is_over() {
     bells = game.bells
-    game.play(whose_turn(game), random_move(edit rng, game)) catch _ { continue }
+    try_random_move(edit rng, edit game)
     if game.bells == bells { continue }
     for piece in Piece.all { expect game.laundry.room(piece) != last_searched.room(piece) }
     last_searched = game.laundry

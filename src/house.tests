@@ -1,7 +1,7 @@
 import ./command
 import ./game { Event }
-import ./laundry { Spot }
 import ./piece { Piece, Room }
+import ./samples { laundry_of }
 
 fn house_of(players: [Name]) -> House {
   var house = House("croft")
@@ -193,7 +193,6 @@ test "whoever comes and goes, the seats are right and no game waits on a compute
   }
 }
 
-// Each list goes from the outside in.
 const known_deal: List<(Room, List<Piece>)> = [
   (:wash, [:cotton, :meal, :blanket]),
   (:wash, [:peat]),
@@ -211,12 +210,7 @@ const known_deal: List<(Room, List<Piece>)> = [
 
 // Ann is the selkie, and bob the only spirit.
 fn house_at_known_deal() -> House {
-  var laundry = Laundry()
-  for (room, pieces) in known_deal {
-    for depth, piece in pieces { laundry.put(piece, Spot { room, wrappers: pieces[..depth] }) }
-  }
-
-  House { ..house_of(["ann", "bob"]), game: Game("ann", ["bob"], laundry) }
+  House { ..house_of(["ann", "bob"]), game: Game("ann", ["bob"], laundry_of(known_deal)) }
 }
 
 // The player types each line. Returns what ann is told of the last.

@@ -1,7 +1,7 @@
 import random
 import ./deal { deal }
 import ./game { Game }
-import ./samples { pass_until_bell, play_all, random_move, sample_game, whose_turn }
+import ./samples { pass_until_bell, play_all, sample_game, try_random_move }
 
 fn likeliest(game: Game) -> (Piece, Int)? {
   held = guesses(game.events_for_selkie(0))
@@ -21,7 +21,7 @@ test "she never rules out where the skin really is, and suspects only what she s
       expect (held.sum(guess => guess.odds) - 1.0).abs() < 1e-9
     }
 
-    game.play(whose_turn(game), random_move(edit rng, game)) catch _ {}  // Many are refused.
+    try_random_move(edit rng, edit game)
   }
 }
 

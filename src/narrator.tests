@@ -1,5 +1,5 @@
 import random
-import ./samples { pass_until_bell, play_all, random_move, sample_game, whose_turn }
+import ./samples { pass_until_bell, play_all, sample_game, try_random_move }
 
 test "the selkie sees outer bundles and their weights" {
   expect look(sample_game(["bo"]), "sula") == """
@@ -154,7 +154,7 @@ test "all through a game, each side's view has what it should, at its true weigh
       expect read_view(view(game, "sula")) == everything.filter(entry => laundry.is_bare(entry.0))
     }
 
-    game.play(whose_turn(game), random_move(edit rng, game)) catch _ {}  // Many are refused.
+    try_random_move(edit rng, edit game)
   }
 }
 
@@ -173,7 +173,7 @@ test "a spirit's view marks just the bundles whose carry would be refused" (seed
 
     expect marked.map(line => Piece.from_name(line.trim().cut(' ').0)) == refused
     expect not view(game, "sula").contains("carried")
-    game.play(whose_turn(game), random_move(edit rng, game)) catch _ {}  // Many are refused.
+    try_random_move(edit rng, edit game)
   }
 }
 
@@ -197,7 +197,7 @@ test "all through a game, the selkie's marks compare her list with her previous 
   var before_tricks = copy game.laundry, expected = List<Text>()
   while not game.is_over() {
     was_searching = game.phase is :searching
-    game.play(whose_turn(game), random_move(edit rng, game)) catch _ {}  // Many are refused.
+    try_random_move(edit rng, edit game)
     is_searching = game.phase is :searching
     if was_searching or is_searching { expected = marked_lines(before_tricks, game.laundry) }
     if was_searching and not is_searching { before_tricks = game.laundry }
@@ -235,6 +235,6 @@ test "the bundles in the selkie's events are just those that she was shown" (see
     }
 
     since = game.history.size
-    game.play(whose_turn(game), random_move(edit rng, game)) catch _ {}  // Many are refused.
+    try_random_move(edit rng, edit game)
   }
 }

@@ -1,4 +1,4 @@
-// A game whose layout is known, for the tests of several modules.
+// Games whose layout is known, and ways to play them, for the tests of several modules.
 import random { Rng }
 import ./deal { deal }
 import ./game { Game, Move }
@@ -7,8 +7,7 @@ import ./name { Name }
 import ./piece { Piece, Room }
 import ./tricks { Trick }
 
-// Each list is a bundle, from the outside in.
-const layout: List<(Room, List<Piece>)> = [
+const sample_layout: List<(Room, List<Piece>)> = [
   (:wash, [:willow, :linen, :skin]),
   (:wash, [:flour, :kilt]),
   (:wash, [:cotton]),
@@ -21,15 +20,18 @@ const layout: List<(Room, List<Piece>)> = [
   (:iron, [:patched, :jersey]),
 ]
 
-// The selkie is called sula.
-pub fn sample_game(spirits: [Name]) -> Game {
+// Each list of pieces goes from the outside in.
+pub fn laundry_of(layout: [(Room, List<Piece>)]) -> Laundry {
   var laundry = Laundry()
   for (room, pieces) in layout {
     for depth, piece in pieces { laundry.put(piece, Spot { room, wrappers: pieces[..depth] }) }
   }
 
-  Game("sula", spirits, laundry)
+  laundry
 }
+
+// The selkie is called sula.
+pub fn sample_game(spirits: [Name]) -> Game { Game("sula", spirits, laundry_of(sample_layout)) }
 
 pub fn whose_turn(game: Game) -> Name {
   if game.phase is :searching { game.selkie } else { game.spirits[0] }
@@ -69,6 +71,10 @@ pub fn random_move(edit rng: Rng, game: Game) -> Move {
   }
 
   moves[rng.below(moves.size)]
+}
+
+pub fn try_random_move(edit rng: Rng, edit game: Game) {
+  game.play(whose_turn(game), random_move(edit rng, game)) catch _ {}  // Many are refused.
 }
 
 // How many of 1,000 deals the selkie wins. Each side is given a seed for each move.
