@@ -213,15 +213,24 @@ fn house_at_known_deal() -> House {
   House { ..house_of(["ann", "bob"]), game: Game("ann", ["bob"], laundry_of(known_deal)) }
 }
 
+fn answer_line(edit house: House, player: Name, line: Str) -> List<Message> {
+  :in_house(request) = command.parse(line) else panic("{line} isn't a request to a house")
+  house.answer(player, request)
+}
+
+fn type_lines(edit house: House, player: Name, lines: [Str]) {
+  for line in lines { _ = answer_line(edit house, player, line) }
+}
+
+fn told_to(hearer: Name, messages: [Message]) -> Text {
+  messages.filter(message => message.to == hearer).map(message => message.text).join("\n")
+}
+
 // The player types each line. Returns what ann is told of the last.
 fn ann_hears(edit house: House, player: Name, lines: [Str]) -> Text {
-  var told = List<Message>()
-  for line in lines {
-    :in_house(request) = command.parse(line) else panic("{line} isn't a request to a house")
-    told = house.answer(player, request)
-  }
-
-  told.filter(message => message.to == "ann").map(message => message.text).join("\n")
+  last = lines.size - 1
+  type_lines(edit house, player, lines[..last])
+  told_to("ann", answer_line(edit house, player, lines[last]))
 }
 
 // The laundry in ann's look, without whose turn it is.
@@ -244,7 +253,7 @@ test "changed weights are marked at a bell, through a search, and afresh at the 
   var house = house_at_known_deal()
   at_deal = anns_list(edit house)
   expect marks(at_deal) == []
-  _ = ann_hears(edit house, "bob", ["pack shawl in peat"])
+  type_lines(edit house, "bob", ["pack shawl in peat"])
   expect anns_list(edit house) == at_deal
 
   bell = ann_hears(edit house, "bob", ["carry hazel", "pass", "pass"])
@@ -257,13 +266,13 @@ test "changed weights are marked at a bell, through a search, and afresh at the 
     """)
   expect not house.answer("bob", :look)[0].text.contains("(was")
 
-  _ = ann_hears(edit house, "ann", ["unwrap willow"])
+  type_lines(edit house, "ann", ["unwrap willow"])
   searched = anns_list(edit house)
   expect marks(searched)
     == ["DRYING: peat sack       5 lb (was 3 lb)", "DRYING: willow basket   4 lb (was 11 lb)"]
   expect searched.contains("coat            5 lb\n")
-  _ = ann_hears(edit house, "ann", ["wait"])
-  _ = ann_hears(edit house, "bob", ["pack coat in willow"])
+  type_lines(edit house, "ann", ["wait"])
+  type_lines(edit house, "bob", ["pack coat in willow"])
   expect anns_list(edit house) == searched
 
   next_bell = ann_hears(edit house, "bob", ["pass", "pass", "pass"])
@@ -293,7 +302,7 @@ test "a bundle that weighs what it did has no mark, whatever happened to it" {
 
 test "marks outlast the game, but aren't in its replay or the next game" {
   var house = house_at_known_deal()
-  _ = ann_hears(edit house, "bob", ["swap skin with kilt", "pass", "pass", "pass"])
+  type_lines(edit house, "bob", ["swap skin with kilt", "pass", "pass", "pass"])
   ending = ann_hears(edit house, "ann", ["unwrap linen"])
   expect ending.contains("The selkie wins!") and ending.contains("The skin's journey")
   expect marks(ending) == []
@@ -305,7 +314,7 @@ test "marks outlast the game, but aren't in its replay or the next game" {
 test "a piece that was wrapped up at the deal has no mark, at the bell or when she unwraps it" {
   var house = house_at_known_deal()
   bell = ann_hears(edit house, "bob", ["unpack meal", "unpack blanket", "unpack quilt", "pass"])
-  _ = ann_hears(edit house, "ann", ["unwrap patched"])
+  type_lines(edit house, "ann", ["unwrap patched"])
   expect marks(bell)
     == ["DRYING: cotton sheet    2 lb (was 10 lb)", "IRONING: patched sheet   4 lb (was 9 lb)"]
   expect marks(anns_list(edit house))
@@ -322,22 +331,21 @@ test "a pack that could be read the wrong way round is refused, and spends no tr
     "pack peat cotton in",
     "pack peat in into cotton",
   )
-  expect ann_hears(edit house, "bob", [line]) fails :usage("pack kilt in linen")
+  expect answer_line(edit house, "bob", line) fails :usage("pack kilt in linen")
   expect house == house_at_known_deal()
 }
 
 test "each form of pack puts the first piece in the second" {
   var house = house_at_known_deal()
   line = each("pack the cotton sheet into the peat sack", "PACK cotton IN peat", "pack cotton peat")
-  :in_house(request) = command.parse(line) else panic("{line} isn't a request to a house")
-  told = house.answer("bob", request)
-  expect told[1].text.starts_with("bob packs the cotton sheet in the peat sack.\n")
+  told = answer_line(edit house, "bob", line)
+  expect told_to("bob", told).starts_with("bob packs the cotton sheet in the peat sack.\n")
   expect game_in(house).laundry.is_inside(:cotton, :peat)
 }
 
 test "a basket can be unwrapped by its whole name" {
   var house = house_at_known_deal()
-  _ = ann_hears(edit house, "bob", ["pass", "pass", "pass", "pass"])
+  type_lines(edit house, "bob", ["pass", "pass", "pass", "pass"])
   expect ann_hears(edit house, "ann", ["unwrap the willow basket"])
     .starts_with("The selkie unwraps the willow basket: coat (5 lb), shawl (2 lb).\n")
 }
