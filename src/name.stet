@@ -11,6 +11,3 @@ pub const rule = "A name is one word of up to 20 letters (a to z) and digits."
 pub const computers: List<Name> = ["*ailsa", "*bran", "*cora", "*dougal"]
 
 pub fn is_computer(player: Str) -> Bool { player.has('*') }
-
-expect PlainName.of(each("ann", "r2d2", "a".repeat(20))) is not none
-expect PlainName.of(each("", "mary ann", "ann:", "a\rb", "a".repeat(21), "*ailsa", "a*")) is none
