@@ -31,6 +31,10 @@ pub const options: listener.Options = listener.Options {
   memory_per_connection: 2 * (village.max_outbox_size + max_read_size) + (32 << 10),
 }
 
+// What a player's connection waits for next: a line, the time to obey one that came too soon, or
+// the end of a rest.
+type Wait = input | pace(line: List<u8>, delay: Duration) | rest
+
 // However the connection ends, even in a panic, its Guest is dropped, and that frees its seat.
 unique type Guest { player: Name } cleanup depart(player)
 
@@ -58,8 +62,7 @@ fn ask_name(edit connection: listener.Connection, edit allowance: Bucket) -> Gue
     connection.mark_idle()
     line = connection.read_line(max_line_size)
     while allowance.try_take(pace, Clock.monotonic()) is :wait(delay) {
-      connection.flush()
-      if tasks.sleep(delay) is not :woke { fail listener.EndReason.draining }
+      wait_for_pace(edit connection, delay)
     }
 
     player = PlainName.of(line.utf8_lossy().trim().lower_ascii()) else {
@@ -75,37 +78,62 @@ fn ask_name(edit connection: listener.Connection, edit allowance: Bucket) -> Gue
   none
 }
 
+// The outbox is sent before every wait, even one for the pace, or the others' talk could fill it.
 fn converse(edit connection: listener.Connection, edit allowance: Bucket, player: Name) {
-  output_added = village.output_for(player)
+  var wait = Wait.input
   while send_outbox(edit connection, player) {
-    line =
-      connection.read_line_or(max_read_size, output_added, () => has_output(player)) else continue
-
-    // Only a write shows that a client has hung up with lines unread, so every line that has to
-    // wait needs a reply. It gets just one, however often a message interrupts the wait.
-    var owes_blank = is_blank(line)
-    while allowance.try_take(pace, Clock.monotonic()) is :wait(delay) {
-      if owes_blank { connection.send("\n") }
-      owes_blank = false
-
-      // The outbox is still sent while a line waits, or the others' talk could fill it.
-      if not send_outbox(edit connection, player) { return }
-      connection.flush()
-      _ = output_added.wait_until(delay, () => has_output(player))
-      if not tasks.may_wait() { fail listener.EndReason.draining }
-    }
-
-    began = Clock.monotonic()
-    obey(player, line)
-
-    // Without this rest, someone who types ahead would have the computer answer all her lines
-    // before other houses heard anything. Yielding isn't enough to give them a turn.
-    if Clock.monotonic() - began >= slow_line {
-      if not send_outbox(edit connection, player) { return }
-      connection.flush()
-      _ = tasks.sleep(1ms)  // The next read notices a shutdown.
+    wait = match take wait {
+      :input => take_line(edit connection, edit allowance, player)
+      :pace(line, delay) => {
+        wait_for_pace(edit connection, delay, player)
+        obey_at_pace(edit allowance, player, line)
+      }
+      :rest => {
+        rest(edit connection)
+        :input
+      }
     }
   }
+}
+
+// Output for the player cuts the wait for a line short.
+fn take_line(edit connection: listener.Connection, edit allowance: Bucket, player: Name) -> Wait {
+  output_added = village.output_for(player)
+  line = connection.read_line_or(max_read_size, output_added, () => has_output(player))
+    else return :input
+  wait = obey_at_pace(edit allowance, player, line)
+
+  // Only a write shows that a client has hung up with lines unread, so every line that has to wait
+  // needs a reply, even a blank one.
+  if wait is :pace(waiting, _) and is_blank(waiting) { connection.send("\n") }
+  wait
+}
+
+// Obeys the line if the pace allows, or else gives it back to wait.
+fn obey_at_pace(edit allowance: Bucket, player: Name, take line: List<u8>) -> Wait {
+  began = Clock.monotonic()
+  if allowance.try_take(pace, began) is :wait(delay) { return :pace(line, delay) }
+  obey(player, line)
+  if Clock.monotonic() - began >= slow_line { :rest } else { :input }
+}
+
+// Once the client has a name, output for that player cuts the wait short.
+fn wait_for_pace(edit connection: listener.Connection, delay: Duration, player: Name? = none) {
+  connection.flush()
+  if player is some(named) {
+    _ = village.output_for(named).wait_until(delay, () => has_output(named))
+  } else {
+    _ = tasks.sleep(delay)
+  }
+
+  if not tasks.may_wait() { fail listener.EndReason.draining }
+}
+
+// Without this rest, someone who types ahead would have the computer answer all her lines before
+// other houses heard anything. Yielding isn't enough to give them a turn.
+fn rest(edit connection: listener.Connection) {
+  connection.flush()
+  _ = tasks.sleep(1ms)  // The next read notices a shutdown.
 }
 
 // Too long a line of spaces isn't blank, since it's answered with a refusal.
