@@ -2,7 +2,7 @@
 import ./name { Name }
 
 // In bytes. No character is wider than its bytes, so an 80-column terminal never wraps a line.
-const max_line_size = 72
+const line_width = 72
 
 pub type Verb = says | whispers
 
@@ -13,7 +13,7 @@ pub fn lines(speaker: Name, verb: Verb, text: Str) -> List<Text> {
   }
 
   prefix = "{speaker} {verb.name}: "
-  wrap(text, max_line_size - prefix.size).map(line => prefix + line)
+  wrap(text, line_width - prefix.size).map(line => prefix + line)
 }
 
 // Each line takes as many whole words as fit. A word that's too long for any line starts a fresh
