@@ -23,6 +23,9 @@ pub type Request =
   | say(Text)
   | whisper(Text)
 
+// What a move's words stand for. Only a pack cares about those that aren't pieces.
+type Term = piece(Piece) | into | filler
+
 pub fn parse(bytes: [u8]) -> Command {
   claim (fails :too_long(512)) == (bytes.size > 512)
 
@@ -86,34 +89,41 @@ fn parse_move(verb: Str, words: [Str]) -> Move {
   }
 }
 
-// The only link allowed is "in" or "into", just before the wrapper's name. Any other could mean the
-// reverse, as in "pack linen with kilt" or "pack into linen the kilt".
+// Other forms could mean the reverse, as in "pack linen with kilt" or "pack into linen the kilt".
 fn parse_pack(words: [Str]) -> Move {
-  usage = Refusal.usage("pack kilt in linen")
-  [piece, wrapper] = parse_pieces(words) else fail usage
-  phrase = words.filter(word => word != "the")
-  wrapper_at = phrase.find_last_where(word => piece_named(word) is not none)
-  for at, word in phrase {
-    leads_to_wrapper = word is "in" | "into" and wrapper_at == at + 1
-    if is_link(word) and not leads_to_wrapper { fail usage }
+  match parse_terms(words) {
+    [:piece(piece), :piece(wrapper)] | [:piece(piece), :into, :piece(wrapper)] =>
+      :trick(:pack(piece, wrapper))
+    else => fail Refusal.usage("pack kilt in linen")
   }
-
-  :trick(:pack(piece, wrapper))
 }
 
-// Reads "kilt linen" and "the kilt in the linen sheet" alike.
+// Reads "kilt linen" and "the kilt with the linen sheet" alike.
 fn parse_pieces(words: [Str]) -> List<Piece> {
-  var pieces = List<Piece>()
-  for word in words {
-    if word == "the" or is_link(word) { continue }
-    if pieces.last() is some(last) and word == last.kind.name { continue }
-    pieces.push(piece_named(word) else fail refusal_for(word))
-  }
-
-  pieces
+  parse_terms(words).filter_map(term => if term is :piece(piece) { piece } else { none })
 }
 
-fn is_link(word: Str) -> Bool { word is "in" | "into" | "with" | "and" }
+fn parse_terms(words: [Str]) -> List<Term> {
+  var terms = List<Term>(), last_named: Piece? = none
+  for word in words {
+    match word {
+      "the" => {}
+      "in" | "into" => terms.push(:into)
+      "with" | "and" => terms.push(:filler)
+      _ if last_named is some(piece) and word == piece.kind.name => {
+        // "sack" is part of the name in "peat sack", but stands apart in "peat in sack".
+        if terms.last() is not some(:piece(_)) { terms.push(:filler) }
+      }
+      else => {
+        piece = piece_named(word) else fail refusal_for(word)
+        terms.push(:piece(piece))
+        last_named = piece
+      }
+    }
+  }
+
+  terms
+}
 
 fn piece_named(word: Str) -> Piece? {
   Piece.all.first_where(piece => word == piece.name or word == piece.title)
