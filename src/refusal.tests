@@ -7,7 +7,7 @@ test "each refusal of a move says why" {
     (:inside_itself, "inside itself"),
     (:changes_nothing, "change nothing"),
     (:bares_skin, "sealskin in plain sight"),
-    (:too_heavy, "over a stone (14 lb)"),
+    (:too_heavy(14), "over a stone (14 lb)"),
     (:already_carried(:skin), "The sealskin has already been carried"),
     (:out_of_breath, "haven't the breath"),
     (:only_for_spirits, "Only a spirit"),

@@ -51,7 +51,7 @@ pub fn played(laundry: Laundry, trick: Trick) -> Laundry {
 
   if next == laundry and trick is not :pass { fail Refusal.changes_nothing }
   if next.is_bare(:skin) { fail Refusal.bares_skin }
-  if not can_be_lifted(next) { fail Refusal.too_heavy }
+  if not can_be_lifted(next) { fail Refusal.too_heavy(stone) }
   next
 }
 

@@ -20,7 +20,7 @@ test "nothing goes inside itself, however indirectly" {
 test "a bundle may weigh a stone, and can't be made heavier from inside" {
   laundry = after([:pack(:linen, :flour), :pack(:flour, :willow)])
   expect laundry.weight(:willow) == 14
-  expect played(laundry, :pack(:apron, :linen)) fails :too_heavy
+  expect played(laundry, :pack(:apron, :linen)) fails :too_heavy(14)
 }
 
 test "swapping equal weights doesn't show" {
