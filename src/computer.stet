@@ -2,11 +2,10 @@
 import ./computer_selkie
 import ./computer_spirit
 import ./game { Game, Move }
-import ./turns
 
 pub fn choose(game: Game, seed: Int) -> Move {
   // The rules allow the move.
-  claim if game.due() is some(player) { turns.after(game, player, result) succeeds }
+  claim if game.due() is some(player) { game.after(player, result) succeeds }
   claim terminates
 
   // The selkie goes by her knowledge and the seed alone.

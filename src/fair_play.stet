@@ -30,8 +30,8 @@ pub proof fn deals_teach_alike(selkie: Name, spirits: [Name], a: Laundry, b: Lau
 
 pub proof fn tricks_teach_alike(a: Game, b: Game, player: Name, trick_a: Trick, trick_b: Trick) {
   require knows_alike(a, b)
-  claim if turns.after(a, player, :trick(trick_a)) returns next_a
-      and turns.after(b, player, :trick(trick_b)) returns next_b {
+  claim if a.after(player, :trick(trick_a)) returns next_a
+      and b.after(player, :trick(trick_b)) returns next_b {
     if next_a.phase is :hiding(_) or next_a.seen == next_b.seen { knows_alike(next_a, next_b) }
   }
 
@@ -46,8 +46,7 @@ pub proof fn searches_teach_alike(a: Game, b: Game, player: Name, move: Move) {
     a.laundry.smells_of_sea(room) == b.laundry.smells_of_sea(room)
   }
 
-  claim if turns.after(a, player, move) returns next_a
-      and turns.after(b, player, move) returns next_b {
+  claim if a.after(player, move) returns next_a and b.after(player, move) returns next_b {
     if move is not :unwrap(_) or next_a.laundry.outer_bundles() == next_b.laundry.outer_bundles() {
       knows_alike(next_a, next_b)
     }

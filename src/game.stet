@@ -212,6 +212,13 @@ pub fn Game.play(edit self, player: Name, move: Move) {
   }
 }
 
+// The game as the move would leave it. Claims use this, since they can't call `play`, which edits.
+pub fn Game.after(self, player: Name, move: Move) -> Game {
+  var next = copy self
+  next.play(player, move)
+  next
+}
+
 // The laundry as the trick would leave it. This fails if the rules don't allow the trick.
 pub fn Game.laundry_after(self, trick: Trick) -> Laundry {
   next = tricks.played(@laundry, trick)

@@ -170,7 +170,7 @@ pub fn House.answer(edit self, player: Name, request: Request) -> List<Message> 
 
   // So what's proved of a Game's moves holds for a player's requests too.
   claim if request is :play(move) and old @game is some(game) {
-    if turns.after(game, player, move) returns next { succeeds and @game == next } else { fails }
+    if game.after(player, move) returns next { succeeds and @game == next } else { fails }
   }
 
   match request {
@@ -216,12 +216,12 @@ fn House.play(edit self, player: Name, move: Move) -> List<Message> {
   // The move is the player's own, and the house is told its news and nothing more.
   claim @name == old @name and @members == old @members
   claim if old @game is some(game) {
-    if turns.after(game, player, move) returns next {
+    if game.after(player, move) returns next {
       succeeds and @game == next and result == news(next, @members, game.history.size)
     }
   }
 
-  claim if old @game is some(game) and turns.after(game, player, move) fails why {
+  claim if old @game is some(game) and game.after(player, move) fails why {
     fails why and @game == game
   }
 
@@ -268,7 +268,7 @@ fn House.play_computer(edit self, seed: Int) -> List<Message> {
   claim @name == old @name and @members == old @members
   claim old @game is some(game)
     and game.due() is some(player)
-    and turns.after(game, player, computer.choose(game, seed)) returns next
+    and game.after(player, computer.choose(game, seed)) returns next
     and @game == next
     and result == news(next, @members, game.history.size)
 

@@ -71,8 +71,8 @@ pub fn tricks_keep_secret(
   told_b = b.answer(player, :play(:trick(trick_b))) catch _ { return excused() }
   if game_in(a).phase is :searching and outsides(a) != outsides(b) { return excused() }
 
-  prove a.game == turns.after(before_a, player, :trick(trick_a))
-  prove b.game == turns.after(before_b, player, :trick(trick_b))
+  prove a.game == before_a.after(player, :trick(trick_a))
+  prove b.game == before_b.after(player, :trick(trick_b))
   proof turns.trick_passes_the_turn(before_a, player, trick_a)
   prove game_in(a).phase is :hiding(_) | :searching
   proof tricks_sound_alike(before_a, before_b, player, trick_a, trick_b)
@@ -117,8 +117,8 @@ pub fn searching_keeps_secret(
   if move is :unwrap(_) and outsides(a) != outsides(b) { return excused() }
   if game_in(a).phase is :over(_) { return excused() }
 
-  prove a.game == turns.after(before_a, player, move)
-  prove b.game == turns.after(before_b, player, move)
+  prove a.game == before_a.after(player, move)
+  prove b.game == before_b.after(player, move)
   proof searches_go_alike(before_a, before_b, player, move)
   prove look_alike(a, b)
   proof news_is_alike(game_in(a), game_in(b), before_a.history.size)
@@ -138,8 +138,8 @@ pub fn refusing_keeps_secret(edit a: House, edit b: House, move: Move) -> ProofO
   spec game_b = game_in(b)
   refusal_a = refusal_of(edit a, selkie, :play(move))
   refusal_b = refusal_of(edit b, selkie, :play(move))
-  prove if refusal_a is some(why) { turns.after(game_a, selkie, move) fails why }
-  prove if refusal_b is some(why) { turns.after(game_b, selkie, move) fails why }
+  prove if refusal_a is some(why) { game_a.after(selkie, move) fails why }
+  prove if refusal_b is some(why) { game_b.after(selkie, move) fails why }
   proof_only(refusal_a == refusal_b)
 }
 

@@ -1,5 +1,6 @@
-// Proves how a game moves along. Nothing calls this code. The numbers are written out, so that a
-// slip in one of the game's constants doesn't change the rule too.
+// Proves how a game moves along. The server runs none of this, but the house's proofs use some of
+// its lemmas. The numbers are written out, so that a slip in one of the game's constants doesn't
+// change the rule too.
 import ./game { Entry, Game, Move }
 import ./laundry { Laundry }
 import ./name { Name }
@@ -7,12 +8,6 @@ import ./piece { Piece, Room }
 import ./tricks { Trick }
 
 part proofs/turns
-
-pub fn after(game: Game, player: Name, move: Move) -> Game {
-  var next = copy game
-  next.play(player, move)
-  next
-}
 
 pub proof fn game_begins_with_four_tricks(selkie: Name, spirits: [Name], laundry: Laundry) {
   require 1 <= spirits.size <= 4 and not spirits.has(selkie)
@@ -31,17 +26,17 @@ pub proof fn game_begins_with_four_tricks(selkie: Name, spirits: [Name], laundry
 
 // So a game is never stuck.
 pub proof fn whoever_is_due_can_move(game: Game) {
-  claim if game.phase is :hiding(_) { after(game, game.spirits[0], :trick(:pass)) succeeds }
-  claim if game.phase is :searching { after(game, game.selkie, :wait) succeeds }
+  claim if game.phase is :hiding(_) { game.after(game.spirits[0], :trick(:pass)) succeeds }
+  claim if game.phase is :searching { game.after(game.selkie, :wait) succeeds }
 }
 
 // The spirit goes to the back of the line, and the fourth trick rings the bell.
 pub proof fn trick_passes_the_turn(game: Game, player: Name, trick: Trick) {
-  claim if after(game, player, :trick(trick)) returns next {
+  claim if game.after(player, :trick(trick)) returns next {
     next.selkie == game.selkie and next.spirits == game.spirits[1..] + [player]
   }
 
-  claim if after(game, player, :trick(trick)) returns next and game.phase is :hiding(tricks_left) {
+  claim if game.after(player, :trick(trick)) returns next and game.phase is :hiding(tricks_left) {
     if tricks_left == 1 {
       next.phase is :searching
         and next.bells == game.bells + 1
@@ -66,7 +61,7 @@ spec fn has_moved_on(before: Laundry, now: Laundry) -> Bool {
 // A carry counts for each piece that's in the bundle at that moment, until the bell rings.
 pub proof fn carry_counts_until_the_bell(game: Game, player: Name, move: Move, piece: Piece) {
   spec is_carried = move is :trick(:carry(bundle)) and game.laundry.is_part_of(piece, bundle)
-  claim if after(game, player, move) returns next {
+  claim if game.after(player, move) returns next {
     next.carried.has(piece)
       == (next.bells == game.bells and (game.carried.has(piece) or is_carried))
   }
@@ -76,11 +71,11 @@ pub proof fn carry_counts_until_the_bell(game: Game, player: Name, move: Move, p
 pub proof fn no_piece_is_carried_twice(game: Game, bundle: Piece) {
   require game.phase is :hiding(_) and game.laundry.is_bare(bundle)
   claim if game.carried.any(piece => game.laundry.is_part_of(piece, bundle)) {
-    after(game, game.spirits[0], :trick(:carry(bundle))) fails :already_carried(piece)
+    game.after(game.spirits[0], :trick(:carry(bundle))) fails :already_carried(piece)
       and game.carried.has(piece)
       and game.laundry.is_part_of(piece, bundle)
   } else {
-    after(game, game.spirits[0], :trick(:carry(bundle))) succeeds
+    game.after(game.spirits[0], :trick(:carry(bundle))) succeeds
   }
 
   tricks.outer_bundle_can_be_carried(game.laundry, bundle)
@@ -105,7 +100,7 @@ pub fn laundry_keeps_moving(start: Game, actions: [Action]) -> Game {
     invariant every piece: Piece { is_ahead_if_carried(start.laundry, game, piece) }
 
     if action.move is some(move) {
-      next = after(game, action.player, move) catch _ { continue }
+      next = game.after(action.player, move) catch _ { continue }
       prove every piece: Piece { keeps_moving(start.laundry, game, next, piece) } by {
         piece_keeps_moving(start.laundry, game, action.player, move, piece)
       }
@@ -148,7 +143,7 @@ pub fn marks_are_true(start: Game, actions: [Action]) -> Game {
     }
 
     if action.move is some(move) {
-      next = after(game, action.player, move) catch _ { continue }
+      next = game.after(action.player, move) catch _ { continue }
       if next.bells > start.bells + 1 { break }
       game = next
     } else if game.can_hand_over(action.player, action.stand_in) {
@@ -164,8 +159,8 @@ pub fn marks_are_true(start: Game, actions: [Action]) -> Game {
 // Whatever is marked, the same moves are allowed, and they cost and do the same.
 pub proof fn marks_change_no_move(a: Game, b: Game, player: Name, move: Move) {
   require is_same_but_for_marks(a, b)
-  claim if after(a, player, move) fails why { after(b, player, move) fails why }
-  claim if after(a, player, move) returns next_a and after(b, player, move) returns next_b {
+  claim if a.after(player, move) fails why { b.after(player, move) fails why }
+  claim if a.after(player, move) returns next_a and b.after(player, move) returns next_b {
     is_same_but_for_marks(next_a, next_b)
   }
 }
@@ -185,7 +180,7 @@ spec fn is_same_but_for_marks(a: Game, b: Game) -> Bool {
 // She pays for each move, and searches until she wins, waits or has no breath left.
 pub proof fn search_spends_breath(game: Game, player: Name, move: Move) {
   require move is not :trick(_)
-  claim if after(game, player, move) returns next {
+  claim if game.after(player, move) returns next {
     next.selkie == game.selkie
       and next.spirits == game.spirits
       and next.bells == game.bells
@@ -193,7 +188,7 @@ pub proof fn search_spends_breath(game: Game, player: Name, move: Move) {
       and (move is :unwrap(_) or next.laundry == game.laundry)
   }
 
-  claim if after(game, player, move) returns next and not next.laundry.is_bare(:skin) {
+  claim if game.after(player, move) returns next and not next.laundry.is_bare(:skin) {
     if move is not :wait and next.breaths > 0 {
       next.phase is :searching
     } else if game.bells == 4 {
@@ -215,7 +210,7 @@ spec fn cost(move: Move) -> Int {
 // One layer comes off what the wrapper held, and nothing else is disturbed.
 pub proof fn unwrapping_moves_nothing_else(game: Game, player: Name, wrapper: Piece, piece: Piece) {
   spec was = game.laundry.spot(piece)
-  claim if after(game, player, :unwrap(wrapper)) returns next {
+  claim if game.after(player, :unwrap(wrapper)) returns next {
     now = next.laundry.spot(piece)
     now.room == was.room
       and if was.wrappers.first() == wrapper {
@@ -228,7 +223,7 @@ pub proof fn unwrapping_moves_nothing_else(game: Game, player: Name, wrapper: Pi
 
 // The replay is told from the history, which has each move and bell, and where it left the skin.
 pub proof fn history_follows_the_skin(game: Game, player: Name, move: Move) {
-  claim if after(game, player, move) returns next {
+  claim if game.after(player, move) returns next {
     added = next.history[game.history.size..]
     now = next.laundry.spot(:skin)
     if move is :trick(trick) {
@@ -252,7 +247,7 @@ pub proof fn history_follows_the_skin(game: Game, player: Name, move: Move) {
 // Whatever is played, a game is over within 52 moves.
 pub proof fn game_ends(game: Game, player: Name, move: Move) {
   claim 0 <= most_moves_left(game) <= 52
-  claim if after(game, player, move) returns next { most_moves_left(next) < most_moves_left(game) }
+  claim if game.after(player, move) returns next { most_moves_left(next) < most_moves_left(game) }
 }
 
 // Each bell allows four tricks, and a search of at most nine moves.
@@ -268,8 +263,8 @@ pub spec fn most_moves_left(game: Game) -> Int {
 pub proof fn skin_can_be_unwrapped(game: Game, outermost: Piece) {
   require game.phase is :searching and game.breaths >= 2
   require game.laundry.spot(:skin).wrappers.first() == outermost
-  claim after(game, game.selkie, :unwrap(outermost)) succeeds
-  claim if after(game, game.selkie, :unwrap(outermost)) returns next {
+  claim game.after(game.selkie, :unwrap(outermost)) succeeds
+  claim if game.after(game.selkie, :unwrap(outermost)) returns next {
     next.laundry.layers(:skin) == game.laundry.layers(:skin) - 1
   }
 
@@ -296,7 +291,7 @@ pub fn can_dig_out_skin(start: Game) -> Bool {
 
     proof skin_can_be_unwrapped(game, outermost)
     proof search_spends_breath(game, game.selkie, :unwrap(outermost))
-    game = after(game, game.selkie, :unwrap(outermost))
+    game = game.after(game.selkie, :unwrap(outermost))
   }
 
   game.phase is :over(:skin_found)

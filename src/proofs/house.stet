@@ -12,13 +12,13 @@ proof fn keeps_seats(members: [Name], leaver: Name) {
 
 proof fn refusals_are_alike(a: Game, b: Game, move: Move) {
   require games_look_alike(a, b)
-  claim if turns.after(a, a.selkie, move) fails why { turns.after(b, b.selkie, move) fails why }
+  claim if a.after(a.selkie, move) fails why { b.after(b.selkie, move) fails why }
 }
 
 proof fn tricks_sound_alike(a: Game, b: Game, player: Name, trick_a: Trick, trick_b: Trick) {
   require games_look_alike(a, b)
-  claim if turns.after(a, player, :trick(trick_a)) returns next_a
-      and turns.after(b, player, :trick(trick_b)) returns next_b {
+  claim if a.after(player, :trick(trick_a)) returns next_a
+      and b.after(player, :trick(trick_b)) returns next_b {
     if next_a.phase is :hiding(_)
         or next_a.laundry.outer_bundles() == next_b.laundry.outer_bundles() {
       games_look_alike(next_a, next_b)
@@ -33,8 +33,7 @@ proof fn searches_go_alike(a: Game, b: Game, player: Name, move: Move) {
     a.laundry.smells_of_sea(room) == b.laundry.smells_of_sea(room)
   }
 
-  claim if turns.after(a, player, move) returns next_a
-      and turns.after(b, player, move) returns next_b {
+  claim if a.after(player, move) returns next_a and b.after(player, move) returns next_b {
     if move is not :unwrap(_) or next_a.laundry.outer_bundles() == next_b.laundry.outer_bundles() {
       games_look_alike(next_a, next_b)
         and next_a.events_for_selkie(a.history.size) == next_b.events_for_selkie(a.history.size)
@@ -49,7 +48,7 @@ proof fn news_is_alike(a: Game, b: Game, since: Size) {
 }
 
 proof fn events_add_up(game: Game, player: Name, move: Move) {
-  claim if turns.after(game, player, move) returns next {
+  claim if game.after(player, move) returns next {
     next.events_for_selkie(0)
       == game.events_for_selkie(0) + next.events_for_selkie(game.history.size)
   }

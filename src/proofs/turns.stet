@@ -16,7 +16,7 @@ spec fn keeps_moving(searched: Laundry, game: Game, next: Game, piece: Piece) ->
 
 proof fn piece_keeps_moving(searched: Laundry, game: Game, player: Name, move: Move, piece: Piece) {
   require is_ahead_if_carried(searched, game, piece)
-  claim if after(game, player, move) returns next { keeps_moving(searched, game, next, piece) }
+  claim if game.after(player, move) returns next { keeps_moving(searched, game, next, piece) }
 
   carry_counts_until_the_bell(game, player, move, piece)
   if move is :trick(trick) {
@@ -26,11 +26,11 @@ proof fn piece_keeps_moving(searched: Laundry, game: Game, player: Name, move: M
   }
 
   if move is :unwrap(wrapper) { unwrapping_moves_nothing_else(game, player, wrapper, piece) }
-  prove if after(game, player, move) succeeds and move is :trick(:carry(bundle)) {
+  prove if game.after(player, move) succeeds and move is :trick(:carry(bundle)) {
     not (game.carried.has(piece) and game.laundry.is_part_of(piece, bundle))
   }
 
-  prove if after(game, player, move) returns next and next.bells > game.bells {
+  prove if game.after(player, move) returns next and next.bells > game.bells {
     move is :trick(trick)
       and next.laundry.room(piece) == tricks.played(game.laundry, trick).room(piece).next()
   }
