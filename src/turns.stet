@@ -84,6 +84,20 @@ pub proof fn no_piece_is_carried_twice(game: Game, bundle: Piece) {
 // A player makes a move, or with none, leaves. The stand-in takes the seat if it's needed.
 pub data Action { player: Name, move: Move?, stand_in: Name }
 
+// An action that isn't allowed leaves the game as it was.
+fn Action.applied_to(self, game: Game) -> Game {
+  var next = copy game
+  if @move is some(move) {
+    next = game.after(@player, move) catch _ { game }
+  } else if game.can_hand_over(@player, @stand_in) {
+    next.hand_over(@player, @stand_in)
+  } else if not game.needs_stand_in(@player) {
+    next.withdraw(@player)
+  }
+
+  next
+}
+
 // Whatever anyone tries after the deal or a search, the next search finds every piece in a
 // different room.
 pub fn laundry_keeps_moving(start: Game, actions: [Action]) -> Game {
@@ -99,19 +113,14 @@ pub fn laundry_keeps_moving(start: Game, actions: [Action]) -> Game {
     // A piece is at most one room on, so the bell can't bring it full circle.
     invariant every piece: Piece { is_ahead_if_carried(start.laundry, game, piece) }
 
-    if action.move is some(move) {
-      next = game.after(action.player, move) catch _ { continue }
-      prove every piece: Piece { keeps_moving(start.laundry, game, next, piece) } by {
+    next = action.applied_to(game)
+    prove every piece: Piece { keeps_moving(start.laundry, game, next, piece) } by {
+      if action.move is some(move) {
         piece_keeps_moving(start.laundry, game, action.player, move, piece)
       }
-
-      game = next
-    } else if game.can_hand_over(action.player, action.stand_in) {
-      game.hand_over(action.player, action.stand_in)
-    } else if not game.needs_stand_in(action.player) {
-      game.withdraw(action.player)
     }
 
+    game = next
     if game.bells > start.bells { return game }
   }
 
@@ -142,15 +151,9 @@ pub fn marks_are_true(start: Game, actions: [Action]) -> Game {
       game.bells == start.bells + 1 and game.seen_earlier == start.seen
     }
 
-    if action.move is some(move) {
-      next = game.after(action.player, move) catch _ { continue }
-      if next.bells > start.bells + 1 { break }
-      game = next
-    } else if game.can_hand_over(action.player, action.stand_in) {
-      game.hand_over(action.player, action.stand_in)
-    } else if not game.needs_stand_in(action.player) {
-      game.withdraw(action.player)
-    }
+    next = action.applied_to(game)
+    if next.bells > start.bells + 1 { break }
+    game = next
   }
 
   game
