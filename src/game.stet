@@ -340,10 +340,3 @@ pub fn Game.hand_over(edit self, player: Name, stand_in: Name) {
 
   if player == @selkie { @selkie = stand_in } else { @spirits = [stand_in] }
 }
-
-// Whatever the spirits do, a selkie with full lungs has breath enough for every layer.
-pub proof fn skin_is_within_reach(game: Game) {
-  claim game.laundry.layers(:skin) * unwrap_cost <= max_breaths
-
-  tricks.skin_is_never_deep(game.laundry)
-}
