@@ -16,20 +16,25 @@ pub fn House.leave(edit self, player: Name) -> List<Message> {
     return []
   }
 
-  if @needs_stand_in(player) { @hand_over(player) } else { @unseat(player) }
+  var stand_in: Name? = none
+  if @needs_stand_in(player) { stand_in = @hand_over(player) } else { @unseat(player) }
+  @announce_leaving(player, stand_in)
 }
 
 fn House.dismiss(edit self, starred_name: Str) -> List<Message> {
   if @is_playing() { fail Refusal.game_under_way }
   player = @members.first_where(member => is_computer(member) and member == starred_name)
-  @unseat(player else fail Refusal.no_such_computer)
+    else fail Refusal.no_such_computer
+  @unseat(player)
+  @announce_leaving(player)
 }
 
 fn House.needs_stand_in(self, player: Name) -> Bool {
   @game is some(game) and game.needs_stand_in(player)
 }
 
-fn House.hand_over(edit self, player: Name) -> List<Message> {
+// Returns the stand-in.
+fn House.hand_over(edit self, player: Name) -> Name {
   proved require @needs_stand_in(player)
   claim has_stand_in(self, old self, player)
 
@@ -38,33 +43,24 @@ fn House.hand_over(edit self, player: Name) -> List<Message> {
   game.hand_over(player, stand_in)
   @members = @members.map(member => if member == player { stand_in } else { member })
   @game = game
-  notices = @to_all("{player} has left. {@roll_call()}\n{stand_in} stands in for {player}.")
-  notices + news(game, @members, game.history.size)
+  stand_in
 }
 
-fn House.unseat(edit self, player: Name) -> List<Message> {
+fn House.unseat(edit self, player: Name) {
   proved require not @needs_stand_in(player)
   claim is_without(self, old self, player)
 
-  was_playing = @is_playing()
-  spec seated = @members
+  proof others_keep_their_seats(self, player)
   if edit @game is some(game) { game.withdraw(player) }
-  proof keeps_seats(@members, player)
-  prove if @game is some(game) and not game.is_over() {
-    seated[0] != player
-      and every member in seated[1..] { member == player or game.spirits.has(member) }
-  }
-
   @members.retain(member => member != player)
-  prove @members == seated.filter(member => member != player)
-  prove if @game is some(game) and not game.is_over() {
-    every seat in 1..@members.size { @members[seat] != player and seated[1..].has(@members[seat]) }
-  }
+}
 
-  notices = @to_all("{player} has left. {@roll_call()}")
-  if not was_playing { return notices }
+// Tells everyone who has left, and then whose turn it is, if a game is under way.
+fn House.announce_leaving(self, player: Name, stand_in: Name? = none) -> List<Message> {
+  postscript = if stand_in is some(other) { "\n{other} stands in for {player}." } else { "" }
+  notices = @to_all("{player} has left. {@roll_call()}{postscript}")
   game = @game else return notices
-  notices + news(game, @members, game.history.size)
+  if game.is_over() { notices } else { notices + news(game, @members, game.history.size) }
 }
 
 // A computer player has this player's seat, and the game has changed only as Game.hand_over says.

@@ -10,6 +10,20 @@ proof fn keeps_seats(members: [Name], leaver: Name) {
   }
 }
 
+// When a spirit leaves a game, those who remain are its selkie and then its other spirits.
+proof fn others_keep_their_seats(house: House, leaver: Name) {
+  spec left = house.members.filter(member => member != leaver)
+  claim if house.game is some(game) and not game.is_over() and leaver != game.selkie {
+    spirits = game.spirits.filter(spirit => spirit != leaver)
+    left.size > 0
+      and left[0] == game.selkie
+      and every seat in 1..left.size { spirits.has(left[seat]) }
+      and every spirit in spirits { left.has(spirit) }
+  }
+
+  keeps_seats(house.members, leaver)
+}
+
 proof fn refusals_are_alike(a: Game, b: Game, move: Move) {
   require games_look_alike(a, b)
   claim if a.after(a.selkie, move) fails why { b.after(b.selkie, move) fails why }
