@@ -31,7 +31,25 @@ pub fn House.is_empty(self) -> Bool { @members.is_empty() }
 
 fn House.is_playing(self) -> Bool { @game is some(game) and not game.is_over() }
 
-pub fn House.answer(edit self, player: Name, request: Request) -> List<Message> {
+// A request or a leaving may bring a computer player's turn, so other modules can make one only
+// through `obey` or `see_off`.
+pub fn House.obey(edit self, player: Name, request: Request) -> List<Message> {
+  claim after House.answer(_, _, _) returned _ { House.play_computers called }
+  claim if succeeds { not @is_computer_due() } else { self == old self }
+
+  messages = @answer(player, request)
+  messages + @play_computers()
+}
+
+pub fn House.see_off(edit self, player: Name) -> List<Message> {
+  claim after House.leave(_, _) returned _ { House.play_computers called }
+  claim not @is_computer_due()
+
+  messages = @leave(player)
+  messages + @play_computers()
+}
+
+fn House.answer(edit self, player: Name, request: Request) -> List<Message> {
   claim if fails { self == old self }
 
   // Only a move or a new deal changes the game, or does away with its replay.

@@ -3,6 +3,17 @@ import ./game { Event }
 import ./piece { Piece, Room }
 import ./samples { laundry_of }
 
+// These two are the Mirror's. They're kept apart from `obey` and `see_off`, which it checks.
+pub fn answer_then_play(edit house: House, player: Name, request: Request) -> List<Message> {
+  messages = house.answer(player, request)
+  messages + house.play_computers()
+}
+
+pub fn leave_then_play(edit house: House, player: Name) -> List<Message> {
+  messages = house.leave(player)
+  messages + house.play_computers()
+}
+
 fn house_of(players: [Name]) -> House {
   var house = House("croft")
   for player in players { _ = house.join(player) }

@@ -43,8 +43,6 @@ pub fn Village.depart(edit self, edit tx: Tx, player: Name) {
 }
 
 pub fn Village.obey(edit self, edit tx: Tx, player: Name, order: Command) {
-  claim after House.answer(_, _, _) returned _ { House.play_computers called }
-
   match order {
     :nothing => {}
     :help => @tell(edit tx, player, help.text())
@@ -58,9 +56,7 @@ pub fn Village.obey(edit self, edit tx: Tx, player: Name, order: Command) {
       @tell(edit tx, player, "You leave the house.")
     }
     :in_house(request) => {
-      edit home = @houses.at_to_edit(@house_of(player))
-      var messages = home.answer(player, request)
-      messages += home.play_computers()
+      messages = @houses.at_to_edit(@house_of(player)).obey(player, request)
       @deliver(edit tx, messages)
     }
   }
@@ -79,11 +75,8 @@ fn Village.join(edit self, edit tx: Tx, player: Name, house_name: Name) {
 }
 
 fn Village.leave(edit self, edit tx: Tx, player: Name, house_name: Name) {
-  claim after House.leave(_, _) returned _ { House.play_computers called }
-
   edit home = @houses.at_to_edit(house_name)
-  var messages = home.leave(player)
-  messages += home.play_computers()
+  messages = home.see_off(player)
   if home.is_empty() { @houses.remove(house_name) }
   @players.at_to_edit(player).house = none
   @deliver(edit tx, messages)

@@ -1,8 +1,8 @@
 // Computer players take their turns.
 part of house
 
-// Makes each move that's due from a computer player. This has to follow every answer and leaving.
-pub fn House.play_computers(edit self) -> List<Message> {
+// Makes each move that's due from a computer player.
+fn House.play_computers(edit self) -> List<Message> {
   // Play comes back to a person, or the game ends. Nobody moves for a person.
   claim not @is_computer_due() and @members == old @members
   claim if not (old self).is_computer_due() { self == old self and result.is_empty() }

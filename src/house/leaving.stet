@@ -1,7 +1,7 @@
 // Players give up their seats, and a computer player stands in where a game needs one.
 part of house
 
-pub fn House.leave(edit self, player: Name) -> List<Message> {
+fn House.leave(edit self, player: Name) -> List<Message> {
   // The last person takes the game and the computer players with her.
   claim if every member in old @members { member == player or is_computer(member) } {
     @members.is_empty() and @game is none

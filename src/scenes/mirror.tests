@@ -2,7 +2,7 @@
 import random { Rng }
 import server/scenarios { close, wait }
 import /src/command
-import /src/house { House, Message }
+import /src/house { House, Message, answer_then_play, leave_then_play }
 import /src/main { FixedSeed, with_seeded_server }
 import /src/name { Name }
 import /src/piece { Piece, Room }
@@ -25,18 +25,14 @@ fn Mirror.answer(edit self, player: Name, line: Str) -> List<Message> {
     }
     _ if not @seated.has(player) => fail Refusal.not_in_house
     :leave => @drop(player) + [Message { to: player, text: "You leave the house." }]
-    :in_house(request) => {
-      messages = @house.answer(player, request)
-      messages + @house.play_computers()
-    }
+    :in_house(request) => answer_then_play(edit @house, player, request)
     :nothing | :help | :quit => panic("random_line has no such line")
   }
 }
 
 fn Mirror.drop(edit self, player: Name) -> List<Message> {
   if not @seated.swap_remove(player) { return [] }
-  var messages = @house.leave(player)
-  messages += @house.play_computers()
+  messages = leave_then_play(edit @house, player)
   if @seated.is_empty() { @house = House("croft") }
   messages
 }
