@@ -1,4 +1,5 @@
-// A group of players who play together. Each method returns what they are to be told.
+// A group of players who play together. Each public method that changes it returns what they are
+// to be told. Requests are answered here, and the parts in house/ do the rest.
 import ./command { Part, Request }
 import ./computer
 import ./deal { deal }

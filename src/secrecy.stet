@@ -138,6 +138,8 @@ pub fn refusing_keeps_secret(edit a: House, edit b: House, move: Move) -> ProofO
   spec game_b = game_in(b)
   refusal_a = refusal_of(edit a, selkie, :play(move))
   refusal_b = refusal_of(edit b, selkie, :play(move))
+
+  // Each house refuses a move only for the reason that its game does.
   prove if refusal_a is some(why) { game_a.after(selkie, move) fails why }
   prove if refusal_b is some(why) { game_b.after(selkie, move) fails why }
   proof_only(refusal_a == refusal_b)
