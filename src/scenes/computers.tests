@@ -48,6 +48,29 @@ test "someone who is alone is told of summon, and plays against computer spirits
   })
 }
 
+test "the game in README.md goes as it's shown, on any deal" (seed: u32) with scenarios {
+  moves = "breaths: sniff ROOM (1), unwrap A (2), or wait.\n"
+  with_seeded_server(seed, () => {
+    arrive("ann")
+    expect send("ann", "join croft\nsummon spirit") == """
+      ann comes in. House croft: the selkie is ann. Spirits: none yet.
+      To play against the computer, type: summon spirit, or summon selkie
+      *ailsa comes in. House croft: the selkie is ann. Spirits: *ailsa.
+      Type start when everyone is here.\n
+      """
+    expect send("ann", "start").ends_with("> Your turn, with 3 {moves}")
+    expect send("ann", "sniff dry").replace("only grass and gorse.", "salt and kelp. THE SEA!")
+      == "The selkie sniffs the drying green: salt and kelp. THE SEA!\n> Your turn, with 2 {moves}"
+    for turn in ["turn, with 5", "turn, with 8", "last turn, with 8"] {
+      expect send("ann", "wait").ends_with("> Your {turn} {moves}")
+    }
+
+    ending = send("ann", "wait")
+    expect ending.contains("The spirits win! ***\n--- The skin's journey ---\nWashing day begins")
+    expect ending.ends_with("--- Type start to play again, or selkie to take her part. ---\n")
+  })
+}
+
 test "a spirit plays against the computer selkie, and then takes her part" with scenarios {
   with_server(() => {
     gather("croft", ["bob"])
