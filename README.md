@@ -62,7 +62,7 @@ Each player then connects with a line-by-line client, such as `nc 127.0.0.1 7777
 
 The bundles, their weights and the skin's journey change with the deal and the computer's tricks, and the sniff may find `only grass and gorse`. The rest is always as shown. Ann loses because she never unwraps anything. To win, name bundles from your own list. On this deal, `unwrap meal` would have taken the first of two layers off her skin.
 
-To play with friends, have everyone `join` the same house, and then type `start`. Many houses can play at once.
+To play with friends, have everyone `join` the same house, and then type `start`. Nobody can join once a game has begun. Many houses can play at once.
 
 ## Rules and limits
 
@@ -121,7 +121,7 @@ If the selkie or the last spirit leaves during a game, a computer player stands 
 - The selkie searches by a list of exactly the outer bundles, with their true weights, in a fixed order.
 - With the turn and a breath, she can sniff, and finds the sea exactly when the rules above say so.
 - With the turn and two breaths, she can unwrap any outer wrapper that isn't empty. She finds just what it held directly, at its true weight, and nothing else is disturbed.
-- The skin is never under more than four layers, so eight breaths can always dig it out in one turn.
+- The skin is never under more than four layers, and a selkie with eight breaths who knows where it is can dig it out in one turn.
 
 **Turns**
 - Nobody moves out of turn or for the other side, and a refused move changes nothing. Whoever is due can always pass or wait.
